@@ -1,0 +1,23 @@
+// A photograph and some framings that several modules' tests share.
+import ./crop { Photo }
+import ./framing { Framing, Layout, PrintSize, Range }
+
+pub const portrait = Photo {
+  width: 4000,
+  height: 6000,
+  center: 2000,
+  crown: 1500,
+  eyes: 2300,
+  chin: 3200,
+}
+
+pub fn mm(min: Int, max: Int) -> Range { Range { min: min * 1_000_000, max: max * 1_000_000 } }
+
+// A print of this size in millimeters, with a limit on the head's size alone.
+pub fn print_of(width: Int, height: Int, head: Range) -> Framing {
+  anywhere = mm(0, height)
+  Framing {
+    print: PrintSize { width: width * 1_000_000, height: height * 1_000_000 },
+    layout: Layout { head, eye_height: anywhere, top_margin: anywhere, chin_margin: anywhere },
+  }
+}
