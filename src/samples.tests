@@ -1,6 +1,9 @@
-// A photograph and some framings that several modules' tests share.
+// Values that several modules' tests share.
+import json
+import time { Date }
 import ./crop { Photo }
 import ./framing { Framing, Layout, PrintSize, Range }
+import ./terms { Background, Terms }
 
 pub const portrait = Photo {
   width: 4000,
@@ -21,3 +24,9 @@ pub fn print_of(width: Int, height: Int, head: Range) -> Framing {
     layout: Layout { head, eye_height: anywhere, top_margin: anywhere, chin_margin: anywhere },
   }
 }
+
+pub fn day(text: Str) -> Date { Date.read(text) else panic("that's a date") }
+
+pub fn color(name: Str) -> Background { Background.read(name) else panic("that's a color") }
+
+pub fn stated(text: Str) -> Terms { json.decode_strict<Terms>(text) }

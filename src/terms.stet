@@ -1,0 +1,65 @@
+// Requirements as one source states them. Any of them may be left out.
+import json { Json }
+import unicode
+import ./framing { Dpi, PrintSize }
+import ./units { Length }
+
+// A color, spelled so that "Light-Gray" and "light grey" are equal.
+pub type Background { name: Text }
+
+pub Background is Equal
+
+pub Background is Shown {
+  fn text(self) -> Text { @name }
+}
+
+pub Background is FromText {
+  misfit = "must be the name of a color"
+
+  fn read(text: Str) -> Background? {
+    spaced = unicode.lower(text).replace("-", " ").replace("_", " ").replace("gray", "grey")
+    name = spaced.words().list().join(" ")
+    if name.is_empty() { none } else { Background { name } }
+  }
+}
+
+pub type Backgrounds = List<Background> where it.size > 0, "must list a color"
+
+type StatedSide = Length where it is :fixed(length) and length > 0, "must be a length above zero"
+
+pub data StatedSize is Json { width: StatedSide, height: StatedSide }
+
+pub fn StatedSize.print_size(self) -> PrintSize {
+  (:fixed(width), :fixed(height)) = (@width, @height) else panic("a side is never a share")
+  PrintSize { width, height }
+}
+
+pub data Limits is Json { min: Length? = none, max: Length? = none }
+
+pub data Terms is Json {
+  size: StatedSize? = none,
+  head: Limits = Limits {},
+  eye_height: Limits = Limits {},
+  top_margin: Limits = Limits {},
+  chin_margin: Limits = Limits {},
+  backgrounds: Backgrounds? = none,
+  min_dpi: Dpi? = none,
+}
+
+// A rule that changes only the minimum keeps the maximum that it inherits.
+fn Limits.over(self, base: Limits) -> Limits {
+  Limits { min: @min else base.min, max: @max else base.max }
+}
+
+// Returns these terms, with whatever they leave out taken from `base`.
+pub fn Terms.over(self, base: Terms) -> Terms {
+  Terms {
+    size: @size else base.size,
+    head: @head.over(base.head),
+    eye_height: @eye_height.over(base.eye_height),
+    top_margin: @top_margin.over(base.top_margin),
+    chin_margin: @chin_margin.over(base.chin_margin),
+    backgrounds: @backgrounds else base.backgrounds,
+    min_dpi: @min_dpi else base.min_dpi,
+  }
+}
