@@ -17,3 +17,62 @@ pub data Layout {
 pub type Dpi = Int where 0 <= it <= 100_000
 
 pub data Framing { print: PrintSize, layout: Layout, min_dpi: Dpi = 0 }
+
+pub table Measure | title: Str {
+  head            | "head"
+  eye_height      | "eye height"
+  top_margin      | "top margin"
+  chin_margin     | "chin margin"
+}
+
+pub fn Layout.range(self, measure: Measure) -> Range {
+  match measure {
+    :head => @head
+    :eye_height => @eye_height
+    :top_margin => @top_margin
+    :chin_margin => @chin_margin
+  }
+}
+
+fn Range.narrow(edit self, other: Range) {
+  @min = max(@min, other.min)
+  @max = min(@max, other.max)
+}
+
+// Intersects one measure's range with the one in `other`.
+pub fn Layout.narrow(edit self, measure: Measure, other: Layout) {
+  match measure {
+    :head => @head.narrow(other.head)
+    :eye_height => @eye_height.narrow(other.eye_height)
+    :top_margin => @top_margin.narrow(other.top_margin)
+    :chin_margin => @chin_margin.narrow(other.chin_margin)
+  }
+}
+
+spec fn allows(range: Range, length: Int) -> Bool { range.min <= length <= range.max }
+
+// Says whether any face at all could be laid out like this. Ranges that aren't empty can still
+// rule each other out, since the head and the two margins add up to the print's height.
+pub fn Layout.is_possible(self, print_height: Side) -> Bool {
+  // The chin, the eyes and the crown are heights above the bottom edge.
+  claim every chin: Nanometers, eyes: Nanometers, crown: Nanometers {
+    if chin <= eyes <= crown
+        and allows(@head, crown - chin)
+        and allows(@eye_height, eyes)
+        and allows(@top_margin, print_height - crown)
+        and allows(@chin_margin, chin) {
+      result
+    }
+  }
+
+  lowest_chin = @chin_margin.min
+  highest_chin = min(@chin_margin.max, @eye_height.max)
+  lowest_crown = max(print_height - @top_margin.max, @eye_height.min)
+  highest_crown = print_height - @top_margin.min
+  @head.min <= @head.max
+    and @eye_height.min <= @eye_height.max
+    and lowest_chin <= highest_chin
+    and lowest_crown <= highest_crown
+    and highest_crown - lowest_chin >= @head.min
+    and lowest_crown - highest_chin <= @head.max
+}

@@ -1,7 +1,7 @@
 // Requirements as one source states them. Any of them may be left out.
 import json { Json }
 import unicode
-import ./framing { Dpi, PrintSize }
+import ./framing { Dpi, Layout, Measure, PrintSize, Range, Side }
 import ./units { Length }
 
 // A color, spelled so that "Light-Gray" and "light grey" are equal.
@@ -52,14 +52,40 @@ fn Limits.over(self, base: Limits) -> Limits {
 }
 
 // Returns these terms, with whatever they leave out taken from `base`.
-pub fn Terms.over(self, base: Terms) -> Terms {
+pub fn Terms.over(self, take base: Terms) -> Terms {
   Terms {
     size: @size else base.size,
     head: @head.over(base.head),
     eye_height: @eye_height.over(base.eye_height),
     top_margin: @top_margin.over(base.top_margin),
     chin_margin: @chin_margin.over(base.chin_margin),
-    backgrounds: @backgrounds else base.backgrounds,
+    backgrounds: @backgrounds else take base.backgrounds,
     min_dpi: @min_dpi else base.min_dpi,
+  }
+}
+
+pub fn Terms.limits(self, measure: Measure) -> Limits {
+  match measure {
+    :head => @head
+    :eye_height => @eye_height
+    :top_margin => @top_margin
+    :chin_margin => @chin_margin
+  }
+}
+
+// Where no limit is stated, a measure only has to fit on the print.
+fn Limits.range(self, print_height: Side) -> Range {
+  Range {
+    min: if @min is some(length) { length.as_minimum(print_height) } else { 0 },
+    max: if @max is some(length) { length.as_maximum(print_height) } else { print_height },
+  }
+}
+
+pub fn Terms.layout(self, print_height: Side) -> Layout {
+  Layout {
+    head: @head.range(print_height),
+    eye_height: @eye_height.range(print_height),
+    top_margin: @top_margin.range(print_height),
+    chin_margin: @chin_margin.range(print_height),
   }
 }

@@ -1,0 +1,123 @@
+// Combines what the two sources require of one application, or finds where they contradict.
+import ./framing { Framing, Measure, PrintSize, Range }
+import ./terms { Background, Backgrounds, Limits, Terms }
+
+pub table Source | title: Str {
+  general        | "general rules"
+  center         | "application center"
+}
+
+// With no `backgrounds`, any will do.
+pub data Needs { framing: Framing, backgrounds: Backgrounds? = none }
+
+pub fn Needs.accepts(self, background: Background) -> Bool {
+  if @backgrounds is some(allowed) { allowed.has(background) } else { true }
+}
+
+pub type Topic = size | measure(Measure) | background
+
+// All that one source requires, with as much of the other's as can be met too. `overruled` is the
+// rest of the other's.
+pub data Reading { source: Source, needs: Needs, overruled: List<Topic> }
+
+pub type Verdict =
+  | agreed(Needs)
+  | disputed(List<Reading>)
+  | no_size
+  | impossible(Source)  // That source contradicts itself.
+
+// ## What it means to follow a source
+
+spec fn is_within(range: Range, limits: Limits, print_height: Int) -> Bool {
+  (if limits.min is some(:fixed(length)) { range.min >= length })
+    and (if limits.max is some(:fixed(length)) { range.max <= length })
+    and (if limits.min is some(:share(share)) { range.min * 10_000 >= share * print_height })
+    and (if limits.max is some(:share(share)) { range.max * 10_000 <= share * print_height })
+}
+
+spec fn follows(needs: Needs, terms: Terms) -> Bool {
+  print = needs.framing.print
+  layout = needs.framing.layout
+  (if terms.size is some(size) {
+    size.width == :fixed(print.width) and size.height == :fixed(print.height)
+  })
+    and is_within(layout.head, terms.head, print.height)
+    and is_within(layout.eye_height, terms.eye_height, print.height)
+    and is_within(layout.top_margin, terms.top_margin, print.height)
+    and is_within(layout.chin_margin, terms.chin_margin, print.height)
+    and (if terms.min_dpi is some(dpi) { needs.framing.min_dpi >= dpi })
+    and (if terms.backgrounds is some(allowed) {
+      needs.backgrounds is some(chosen) and every color in chosen { allowed.has(color) }
+    })
+}
+
+// ## Combining them
+
+// Adds the other source's limits on one measure, unless no face could then meet the framing.
+fn add_measure(edit framing: Framing, measure: Measure, other: Terms) -> Bool {
+  var layout = framing.layout
+  layout.narrow(measure, other.layout(framing.print.height))
+  if not layout.is_possible(framing.print.height) { return false }
+  framing.layout = layout
+  true
+}
+
+fn add_backgrounds(edit needs: Needs, other: Terms) -> Bool {
+  allowed = other.backgrounds else return true
+  shared = allowed.filter(color => needs.accepts(color))
+  if shared.is_empty() { return false }
+  needs.backgrounds = shared
+  true
+}
+
+// Returns none if `own` can't be met on a print of this size.
+fn reading_of(source: Source, own: Terms, other: Terms, print: PrintSize) -> Reading? {
+  require if own.size is some(size) { size.print_size() == print }
+  claim if result is some(reading) { reading.source == source and follows(reading.needs, own) }
+  claim if result is some(reading) and reading.overruled.is_empty() {
+    follows(reading.needs, other)
+  }
+
+  layout = own.layout(print.height)
+  if not layout.is_possible(print.height) { return none }
+
+  min_dpi = max(own.min_dpi else 0, other.min_dpi else 0)
+  var needs = Needs { framing: Framing { print, layout, min_dpi }, backgrounds: own.backgrounds }
+  var overruled = List<Topic>()
+
+  is_other_print = other.size is some(size) and size.print_size() != print
+  if is_other_print { overruled.push(:size) }
+
+  // Measurements that were written for another print are only better than having no head size.
+  if not is_other_print or own.head == Limits {} {
+    for measure in Measure.all {
+      if not add_measure(edit needs.framing, measure, other) { overruled.push(:measure(measure)) }
+    }
+  }
+
+  if not add_backgrounds(edit needs, other) { overruled.push(:background) }
+
+  Reading { source, needs, overruled }
+}
+
+pub fn reconcile(general: Terms, center: Terms) -> Verdict {
+  claim if result is :agreed(needs) { follows(needs, general) and follows(needs, center) }
+  claim if result is :disputed(readings) {
+    readings.size > 0 and every reading in readings {
+      follows(reading.needs, if reading.source == :general { general } else { center })
+    }
+  }
+
+  general_size = (general.size else center.size) else return :no_size
+  center_size = center.size else general_size
+  by_general = reading_of(:general, general, center, general_size.print_size())
+  by_center = reading_of(:center, center, general, center_size.print_size())
+  if by_general is none and general.size is not none { return :impossible(:general) }
+  if by_center is none and center.size is not none { return :impossible(:center) }
+  if by_general is some(reading) and reading.overruled.is_empty() { return :agreed(reading.needs) }
+
+  var readings = List<Reading>()
+  if by_general is some(reading) { readings.push(reading) }
+  if by_center is some(reading) { readings.push(reading) }
+  :disputed(readings)
+}
