@@ -1,0 +1,50 @@
+// Splits items into as few groups as possible. Putting each item in the first group that takes it
+// isn't enough, since a tolerant item may then block two strict ones, so this backtracks.
+
+// A search of all the ways to split ten items takes 142,417 tries. With more items, the search may
+// stop early and keep the best split that it has found.
+const max_tries = 150_000
+
+type Search {
+  count: Int,
+  groups: List<List<Int>> = [],
+  best: List<List<Int>>? = none,
+  answers: Map<List<Int>, Bool> = Map(),
+  tries: Int = 0,
+}
+
+fn Search.is_pointless(self) -> Bool {
+  @best is some(best) and (@groups.size >= best.size or @tries >= max_tries)
+}
+
+// Tries each place for `item`, and then for the items after it.
+fn Search.place(edit self, item: Int, can_share: fn([Int]) -> Bool) {
+  if @is_pointless() { return }
+  if item == @count {
+    @best = copy @groups
+    return
+  }
+
+  for at in 0..@groups.size {
+    @tries += 1
+    @groups[at].push(item)
+    group = copy @groups[at]
+    if @answers.get_or_insert_by(group, () => can_share(group)) { @place(item + 1, can_share) }
+    _ = @groups[at].pop()
+    if @is_pointless() { return }
+  }
+
+  @tries += 1
+  @groups.push([item])
+  @place(item + 1, can_share)
+  _ = @groups.pop()
+}
+
+// Groups keep the items' order. An item can always be alone, and any part of a group that can share
+// has to be able to share too.
+pub fn fewest_groups<T: Copy>(items: [T], can_share: fn([T]) -> Bool) -> List<List<T>> {
+  var search = Search { count: items.size }
+  search.place(0, group => can_share(group.map(at => items[at])))
+  best = search.best else panic("the search doesn't stop before it has a split")
+  best.map(group => group.map(at => items[at]))
+}
