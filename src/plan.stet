@@ -1,0 +1,110 @@
+// Decides which applications share a crop, and which need another photograph.
+import ./crop { Crop, Photo }
+import ./framing { Framing }
+import ./grouping
+import ./reconcile { Needs }
+import ./retake { Flaw }
+import ./terms { Background }
+
+pub data Sitting { photo: Photo, background: Background }
+  where photo.width <= retake.max_side and photo.height <= retake.max_side
+
+// Prints for one application, or for one source's side of a contradiction.
+pub data Order { label: Text, needs: Needs }
+
+// Those of the orders that have the same size of print can share prints too.
+pub data SharedCrop { crop: Crop, orders: List<Order> }
+
+// With no `flaw`, only the background is wrong.
+pub data Refusal { order: Order, flaw: Flaw? }
+
+// One more photograph, against a background that all of its orders accept.
+pub data Retake { background: Background, refusals: List<Refusal> }
+
+pub data Plan { crops: List<SharedCrop>, retakes: List<Retake> }
+
+spec fn serves(area: Crop, sitting: Sitting, order: Order) -> Bool {
+  crop.is_inside(area, sitting.photo)
+    and crop.is_centered(area, sitting.photo)
+    and crop.meets(area, sitting.photo, order.needs.framing)
+    and (if order.needs.backgrounds is some(allowed) { allowed.has(sitting.background) })
+}
+
+fn crop_for(sitting: Sitting, orders: [Order]) -> Crop? {
+  require orders.size > 0
+  claim if result is some(found) {
+    every order in orders { serves(found, sitting, order) }
+  }
+
+  if not orders.all(order => order.needs.accepts(sitting.background)) { return none }
+  crop.find(sitting.photo, orders.map(order => order.needs.framing))
+}
+
+// Returns none if this photograph will do.
+fn refusal_of(sitting: Sitting, order: Order) -> Refusal? {
+  claim if result is some(refusal) {
+    refusal.order == order and every any_crop: Crop { not serves(any_crop, sitting, order) }
+  }
+
+  if crop.find(sitting.photo, [order.needs.framing]) is none {
+    return Refusal { order, flaw: retake.flaw(sitting.photo, order.needs.framing) }
+  }
+
+  if order.needs.accepts(sitting.background) { none } else { Refusal { order, flaw: none } }
+}
+
+// Prints cost money and crops don't, so this first makes the fewest sets of prints of each size,
+// and only then lets sets of different sizes share a crop.
+fn group_orders(sitting: Sitting, orders: [Order]) -> List<List<Order>> {
+  var print_sets = List<List<Order>>()
+  for _, same_size in orders.group_by(order => order.needs.framing.print) {
+    print_sets.append(
+      grouping.fewest_groups(same_size, group => crop_for(sitting, group) is not none)
+    )
+  }
+
+  grouping
+    .fewest_groups(print_sets, sets => crop_for(sitting, sets.flat_map(set => set)) is not none)
+    .map(sets => sets.flat_map(set => set))
+}
+
+// Prefers the background that's already up.
+fn shared_background(current: Background, refusals: [Refusal]) -> Background? {
+  var candidates: List<Background> = [current]
+  for refusal in refusals {
+    if refusal.order.needs.backgrounds is some(allowed) { candidates.extend(allowed) }
+  }
+
+  candidates.first_where(color => refusals.all(refusal => refusal.order.needs.accepts(color)))
+}
+
+fn group_refusals(current: Background, refusals: [Refusal]) -> List<Retake> {
+  groups = grouping.fewest_groups(refusals, group => shared_background(current, group) is not none)
+  groups.map(group => Retake {
+    background: shared_background(current, group) else panic("a group shares a background"),
+    refusals: group,
+  })
+}
+
+pub fn make(sitting: Sitting, orders: [Order]) -> Plan {
+  claim every shared in result.crops {
+    every order in shared.orders { serves(shared.crop, sitting, order) }
+  }
+
+  var usable = List<Order>(), refusals = List<Refusal>()
+  for order in orders {
+    if refusal_of(sitting, order) is some(refusal) {
+      refusals.push(refusal)
+    } else {
+      usable.push(order)
+    }
+  }
+
+  var crops = List<SharedCrop>()
+  for group in group_orders(sitting, usable) {
+    found = crop_for(sitting, group) else panic("a group shares a crop")
+    crops.push(SharedCrop { crop: found, orders: group })
+  }
+
+  Plan { crops, retakes: group_refusals(sitting.background, refusals) }
+}
