@@ -1,0 +1,87 @@
+// One application: what each source says of it, and the prints that it calls for.
+import time { Date }
+import ./catalog { Catalog, Chain }
+import ./plan { Order }
+import ./reconcile { Reading, Needs, Source }
+import ./rules { RuleName }
+import ./terms { Terms }
+
+// It's written as NAME, or as NAME@DATE if it has a day of its own for handing it in.
+pub data Application { name: RuleName, day: Date? = none }
+
+pub Application is Shown {
+  fn text(self) -> Text {
+    if @day is some(day) { "{@name}@{day}" } else { @name }
+  }
+}
+
+pub Application is FromText {
+  misfit = "must be a name in lower case, such as us-visa or us-visa@2027-03-15"
+
+  fn read(text: Str) -> Application? {
+    (name, day_text) = text.cut('@')
+    var application = Application { name: try RuleName.of(name) }
+    if day_text is some(written) { application.day = try Date.read(written) }
+    application
+  }
+}
+
+// What one source says.
+pub data Statement { source: Source, chain: Chain, terms: Terms }
+
+pub type Outcome = agreed(Needs) | disputed(List<Reading>) | unanswered(reasons: List<Text>)
+
+// A source whose rules couldn't be had has no statement.
+pub data Assessment { label: Text, day: Date, statements: List<Statement>, outcome: Outcome }
+
+fn outcome_of(general: Statement, center: Statement) -> Outcome {
+  if general.chain.rules.is_empty() and center.chain.rules.is_empty() {
+    return :unanswered(["neither source lists it"])
+  }
+
+  match reconcile.reconcile(general.terms, center.terms) {
+    :agreed(needs) => :agreed(needs)
+    :disputed(readings) => :disputed(readings)
+    :no_size => :unanswered(["neither source gives the size of the print"])
+    :impossible(source) => :unanswered(["{source.title}: no face could meet these measurements"])
+  }
+}
+
+pub fn Application.assess(
+  self,
+  default_day: Date,
+  general: Catalog,
+  center: Catalog,
+) -> Assessment {
+  day = @day else default_day
+  var statements = List<Statement>(), failures = List<Text>()
+  for source in Source.all {
+    found = if source == :general { general } else { center }
+    chain = found.chain(@name) catch e {
+      failures.push("{source.title}: {e.reason}")
+      continue
+    }
+
+    statements.push(Statement { source, terms: rules.terms_on(chain.rules, day), chain })
+  }
+
+  // One source isn't enough, since the other may be stricter.
+  outcome: Outcome = if statements is [first, second] {
+    outcome_of(first, second)
+  } else {
+    :unanswered(failures)
+  }
+
+  Assessment { label: "{self}", day, statements, outcome }
+}
+
+pub fn Assessment.orders(self) -> List<Order> {
+  match @outcome {
+    :agreed(needs) => [Order { label: @label, needs }]
+    :disputed(readings) => readings.map(reading => Order {
+      label: "{@label} (by the {reading.source.title})",
+      needs: reading.needs,
+    })
+    :unanswered(_) => []
+  }
+}
