@@ -1,0 +1,1 @@
+{"requires": {"min_dpi": 600}}

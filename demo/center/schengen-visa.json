@@ -1,0 +1,1 @@
+{"inherits": "counter", "requires": {"head": {"min": "3.3 cm"}}}

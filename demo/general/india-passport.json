@@ -1,0 +1,1 @@
+{"inherits": "us-visa"}

@@ -1,0 +1,98 @@
+// Words the answer for the person at the counter.
+import printf
+import ./application { Assessment }
+import ./crop { Crop, Photo }
+import ./framing { Measure, PrintSize }
+import ./plan { Plan, Refusal, Retake, SharedCrop, Sitting }
+import ./units { exact_mm, nanometers_per_inch }
+
+fn size_text(print: PrintSize) -> Text { "{exact_mm(print.width)} x {exact_mm(print.height)} mm" }
+
+fn pixels_of(measure: Measure, area: Crop, photo: Photo) -> Int {
+  match measure {
+    :head => photo.chin - photo.crown
+    :eye_height => area.top + area.height - photo.eyes
+    :top_margin => photo.crown - area.top
+    :chin_margin => area.top + area.height - photo.chin
+  }
+}
+
+type PrintedMm = Decimal(2)
+
+// What a ruler would show on the print.
+fn measurements(area: Crop, photo: Photo, print: PrintSize) -> Text {
+  lengths = Measure.all.map(measure => {
+    scaled = pixels_of(measure, area, photo) * print.height
+    length = PrintedMm.from_ratio(scaled, area.height * 1_000_000, :half_up)
+      else panic("it's within the print")
+    "{measure.title} {length.text().without_trailing_zeros()} mm"
+  })
+
+  "{lengths.join(", ")}, {area.height * nanometers_per_inch / print.height} dpi"
+}
+
+fn crop_section(number: Int, shared: SharedCrop, photo: Photo) -> List<Text> {
+  area = shared.crop
+  var lines: List<Text> = [
+    "Crop {number}: left {area.left}, top {area.top}, {area.width} x {area.height} px",
+  ]
+  for print, orders in shared.orders.group_by(order => order.needs.framing.print) {
+    lines.push("  Prints of {size_text(print)}: {orders.map(order => order.label).join(", ")}")
+    lines.push("    {measurements(area, photo, print)}")
+  }
+
+  lines
+}
+
+fn refusal_text(refusal: Refusal, sitting: Sitting) -> Text {
+  needs = refusal.order.needs
+  var reasons = List<Text>()
+  if needs.backgrounds is some(allowed) and not needs.accepts(sitting.background) {
+    reasons.push("the background must be {allowed.map(color => "{color}").join(" or ")}")
+  }
+
+  if refusal.flaw is some(flaw) {
+    reasons.push(match flaw {
+      :too_tight(edges) => "leave more room {edges.map(edge => edge.place).join(" and ")}"
+      :too_few_pixels => "the face has too few pixels for {needs.framing.min_dpi} dpi"
+      :proportions => "no whole-pixel crop fits the head, eyes and margins at once, so check the "
+        + "measurements, and retake with the head level"
+    })
+  }
+
+  "{refusal.order.label}: {reasons.join("; ")}"
+}
+
+fn retake_section(again: Retake, sitting: Sitting) -> List<Text> {
+  var lines: List<Text> = [
+    if again.background == sitting.background {
+      "Retake against the same background:"
+    } else {
+      "Retake against a different background, {again.background}:"
+    },
+  ]
+  for refusal in again.refusals { lines.push("  {refusal_text(refusal, sitting)}") }
+  lines
+}
+
+fn unanswered_section(label: Str, reasons: [Text]) -> List<Text> {
+  var lines: List<Text> = ["No answer for {label}:"]
+  for reason in reasons { lines.push("  {reason}") }
+  lines
+}
+
+pub fn text(sitting: Sitting, assessments: [Assessment], plan: Plan) -> Text {
+  var sections = List<List<Text>>()
+  for at, shared in plan.crops { sections.push(crop_section(at + 1, shared, sitting.photo)) }
+  for again in plan.retakes { sections.push(retake_section(again, sitting)) }
+  for assessment in assessments {
+    if assessment.outcome is :unanswered(reasons) {
+      sections.push(unanswered_section(assessment.label, reasons))
+    }
+  }
+
+  // Some of the words are a server's, and mustn't be able to forge a line.
+  sections
+    .map(lines => lines.map(line => printf.replace_control_chars(line) + "\n").join(""))
+    .join("\n")
+}
