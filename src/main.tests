@@ -1,7 +1,7 @@
 // These tests run the real main against two fake servers, which start out with the rules in demo/.
-// Each test begins on 2027-03-01.
+// Each test begins on 2027-03-01 at 09:00 UTC.
 import server/scenarios {
-  CommandResult, FakeResponse, PeerRequest, Peers, peer_address, run_command, set_peer,
+  CommandResult, FakeResponse, PeerRequest, Peers, peer_address, run_command, set_peer, wait,
 }
 
 with scenarios
@@ -63,6 +63,50 @@ test "a retake is asked for, with every reason" {
       Retake against the same background:
         us-visa: leave more room below the chin
       """)
+  })
+}
+
+test "a contradiction shows both sources, and is cropped for both" {
+  at_the_shop(() => {
+    run = sit("india-passport us-visa")
+    expect run.exit_code == 1
+    expect run.stdout.contains("50.8 x 50.8 mm: india-passport (by the general rules), us-visa\n")
+    expect run.stdout.contains("35 x 45 mm: india-passport (by the application center)\n")
+    expect run.stdout.contains("""
+      Rules for india-passport on 2027-03-01:
+        CONTRADICTION on size. Ask the center which applies.
+        general rules: size 50.8 x 50.8 mm, head 25.4 mm to 34.925 mm, eye height 28.575 mm to 34.925 mm, background white or off white
+          inherits from us-visa
+        application center: size 35 x 45 mm, head 80% to 85%, at least 600 dpi
+          inherits from counter
+          exception in india-passport from 2027-02-01 until 2027-12-31: new scanners
+      """)
+  })
+}
+
+test "a contradiction is shown even if one side can't be cropped for" {
+  at_the_shop(() => {
+    Peers.documents["center/us-visa.json"] = `{"requires": {"head": {"min": "6 cm"}}}`
+    run = sit("us-visa")
+    expect run.exit_code == 1 and run.stdout.contains("CONTRADICTION on head.")
+    expect run.stdout.contains("head 25.4 mm to 34.925 mm")
+    expect run.stdout.contains("application center: head at least 60 mm\n")
+  })
+}
+
+test "exceptions go by the day that the application is handed in" {
+  at_the_shop(() => {
+    expect sit("--on 2027-01-31 india-passport").exit_code == 0
+    expect sit("--on 2027-01-31 india-passport@2027-02-01").exit_code == 1
+    expect not sit("india-passport@2028-01-01").stdout.contains("exception")
+  })
+}
+
+test "today is the shop's day, and not Greenwich's" {
+  at_the_shop(() => {
+    wait(10h)  // It's now 19:00 in Greenwich, and half past midnight in Delhi.
+    run = run_command("TZ=IST-5:30 --size 4000 6000 {face} --background white us-visa")
+    expect run.stdout.contains("Rules for us-visa on 2027-03-02:")
   })
 }
 

@@ -1,12 +1,17 @@
 // Words the answer for the person at the counter.
 import printf
-import ./application { Assessment }
+import time { Date }
+import ./application { Assessment, Statement }
 import ./crop { Crop, Photo }
 import ./framing { Measure, PrintSize }
 import ./plan { Plan, Refusal, Retake, SharedCrop, Sitting }
+import ./reconcile { Reading, Topic }
+import ./terms { Background, Limits, Terms }
 import ./units { exact_mm, nanometers_per_inch }
 
 fn size_text(print: PrintSize) -> Text { "{exact_mm(print.width)} x {exact_mm(print.height)} mm" }
+
+fn colors_text(colors: [Background]) -> Text { colors.map(color => "{color}").join(" or ") }
 
 fn pixels_of(measure: Measure, area: Crop, photo: Photo) -> Int {
   match measure {
@@ -48,7 +53,7 @@ fn refusal_text(refusal: Refusal, sitting: Sitting) -> Text {
   needs = refusal.order.needs
   var reasons = List<Text>()
   if needs.backgrounds is some(allowed) and not needs.accepts(sitting.background) {
-    reasons.push("the background must be {allowed.map(color => "{color}").join(" or ")}")
+    reasons.push("the background must be {colors_text(allowed)}")
   }
 
   if refusal.flaw is some(flaw) {
@@ -75,6 +80,77 @@ fn retake_section(again: Retake, sitting: Sitting) -> List<Text> {
   lines
 }
 
+fn limits_text(limits: Limits) -> Text? {
+  match (limits.min, limits.max) {
+    (some(low), some(high)) => "{low} to {high}"
+    (some(low), none) => "at least {low}"
+    (none, some(high)) => "at most {high}"
+    (none, none) => none
+  }
+}
+
+fn terms_text(terms: Terms) -> Text {
+  var parts = List<Text>()
+  if terms.size is some(size) { parts.push("size {size_text(size.print_size())}") }
+  for measure in Measure.all {
+    if limits_text(terms.limits(measure)) is some(range) { parts.push("{measure.title} {range}") }
+  }
+
+  if terms.backgrounds is some(allowed) { parts.push("background {colors_text(allowed)}") }
+  if terms.min_dpi is some(dpi) { parts.push("at least {dpi} dpi") }
+  if parts.is_empty() { "no requirements" } else { parts.join(", ") }
+}
+
+fn topic_title(topic: Topic) -> Str {
+  match topic {
+    :size => "size"
+    :measure(measure) => measure.title
+    :background => "background"
+  }
+}
+
+// Names what's in dispute. What each source says follows in the application's own section.
+fn contradiction_line(readings: [Reading]) -> Text {
+  var titles = List<Text>()
+  for reading in readings {
+    for topic in reading.overruled { titles.push_unique(topic_title(topic)) }
+  }
+
+  "  CONTRADICTION on {titles.join(", ")}. Ask the center which applies."
+}
+
+fn statement_lines(statement: Statement, day: Date) -> List<Text> {
+  chain = statement.chain
+  if chain.rules.is_empty() { return ["  {statement.source.title}: not listed"] }
+
+  var lines: List<Text> = ["  {statement.source.title}: {terms_text(statement.terms)}"]
+  if chain.names.size > 1 {
+    lines.push("    inherits from {chain.names[1..].join(", then ")}")
+  }
+
+  for at, rule in chain.rules {
+    for exception in rule.exceptions_on(day) {
+      var line = "    exception in {chain.names[at]}"
+      if exception.from is some(first) { line += " from {first}" }
+      if exception.until is some(last) { line += " until {last}" }
+      if exception.reason is some(reason) { line += ": {reason}" }
+      lines.push(line)
+    }
+  }
+
+  lines
+}
+
+fn rules_section(assessment: Assessment) -> List<Text> {
+  var lines: List<Text> = ["Rules for {assessment.label} on {assessment.day}:"]
+  if assessment.outcome is :disputed(readings) { lines.push(contradiction_line(readings)) }
+  for statement in assessment.statements {
+    lines.append(statement_lines(statement, assessment.day))
+  }
+
+  lines
+}
+
 fn unanswered_section(label: Str, reasons: [Text]) -> List<Text> {
   var lines: List<Text> = ["No answer for {label}:"]
   for reason in reasons { lines.push("  {reason}") }
@@ -89,6 +165,10 @@ pub fn text(sitting: Sitting, assessments: [Assessment], plan: Plan) -> Text {
     if assessment.outcome is :unanswered(reasons) {
       sections.push(unanswered_section(assessment.label, reasons))
     }
+  }
+
+  for assessment in assessments {
+    if not assessment.statements.is_empty() { sections.push(rules_section(assessment)) }
   }
 
   // Some of the words are a server's, and mustn't be able to forge a line.
