@@ -5,3 +5,4 @@ limits src/main.stet
   may run nothing
   may connect to $CENTER_URL, $RULES_URL
   may read /etc/localtime, /usr/share/zoneinfo
+  may edit $XDG_STATE_HOME/sitting, $LOCALAPPDATA/sitting, $HOME/.local/state/sitting

@@ -32,7 +32,12 @@ pub data Statement { source: Source, chain: Chain, terms: Terms }
 pub type Outcome = agreed(Needs) | disputed(List<Reading>) | unanswered(reasons: List<Text>)
 
 // A source whose rules couldn't be had has no statement.
-pub data Assessment { label: Text, day: Date, statements: List<Statement>, outcome: Outcome }
+pub data Assessment {
+  application: Application,
+  day: Date,
+  statements: List<Statement>,
+  outcome: Outcome,
+}
 
 fn outcome_of(general: Statement, center: Statement) -> Outcome {
   if general.chain.rules.is_empty() and center.chain.rules.is_empty() {
@@ -72,14 +77,15 @@ pub fn Application.assess(
     :unanswered(failures)
   }
 
-  Assessment { label: "{self}", day, statements, outcome }
+  Assessment { application: self, day, statements, outcome }
 }
 
 pub fn Assessment.orders(self) -> List<Order> {
+  note = catalog.dated_note(@statements.flat_map(statement => statement.chain.unchecked))
   match @outcome {
-    :agreed(needs) => [Order { label: @label, needs }]
+    :agreed(needs) => [Order { label: "{@application}{note}", needs }]
     :disputed(readings) => readings.map(reading => Order {
-      label: "{@label} (by the {reading.source.title})",
+      label: "{@application} (by the {reading.source.title}){note}",
       needs: reading.needs,
     })
     :unanswered(_) => []

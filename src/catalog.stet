@@ -1,4 +1,6 @@
 // What one run has learned from one server, and the chains of inherited rules in it.
+import json { Json }
+import time { Date }
 import ./rules { Rule, RuleName }
 
 // This only stops a server that makes up ancestors forever.
@@ -6,36 +8,58 @@ pub const max_chain = 100
 
 pub type Listing = listed(Rule) | not_listed
 
-pub type Lookup = current(Listing) | failed(Text)
+pub Listing is Json
+
+// A saved listing that stands in for one that couldn't be fetched.
+pub data Unchecked { name: Text, checked_on: Date, why: Text }
+
+pub type Lookup = current(Listing) | saved(Listing, Unchecked) | failed(Text)
 
 pub data Catalog { lookups: Map<Text, Lookup> = Map() }
 
 // An application's own rule comes first. It's empty if the server doesn't list the application.
-pub data Chain { names: List<Text> = [], rules: List<Rule> = [] }
+pub data Chain { names: List<Text> = [], rules: List<Rule> = [], unchecked: List<Unchecked> = [] }
 
 pub data BrokenChain { reason: Text }
 
 pub fn Lookup.parent(self) -> RuleName? {
-  if self is :current(:listed(rule)) { rule.inherits } else { none }
+  match self {
+    :current(:listed(rule)) | :saved(:listed(rule), _) => rule.inherits
+    else => none
+  }
+}
+
+// Returns the words that follow a name or a message if it rests on saved rules.
+pub fn dated_note(unchecked: [Unchecked]) -> Text {
+  oldest = unchecked.min_by(saved => saved.checked_on) else return ""
+  " (rules saved on {oldest.checked_on})"
+}
+
+fn Chain.broken(self, reason: Str) -> BrokenChain {
+  BrokenChain { reason: "{reason}{dated_note(@unchecked)}" }
 }
 
 pub fn Catalog.chain(self, application: RuleName) -> Chain {
   var chain = Chain {}, name = application
   loop {
-    if chain.names.has(name) { fail BrokenChain { reason: "{name} inherits from itself" } }
+    if chain.names.has(name) { fail chain.broken("{name} inherits from itself") }
     if chain.names.size == max_chain {
-      fail BrokenChain { reason: "{application} inherits through more than {max_chain} rules" }
+      fail chain.broken("{application} inherits through more than {max_chain} rules")
     }
 
     lookup = @lookups.get(name) else panic("every rule in a chain was looked up")
     listing = match lookup {
       :current(current) => current
-      :failed(why) => fail BrokenChain { reason: "couldn't get {name}: {why}" }
+      :saved(saved, unchecked) => {
+        chain.unchecked.push(unchecked)
+        saved
+      }
+      :failed(why) => fail chain.broken("couldn't get {name}: {why}")
     }
 
     :listed(rule) = listing else {
       heir = chain.names.last() else return chain
-      fail BrokenChain { reason: "{heir} inherits from {name}, which isn't listed" }
+      fail chain.broken("{heir} inherits from {name}, which isn't listed")
     }
 
     chain.names.push(name)

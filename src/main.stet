@@ -65,25 +65,31 @@ fn ending_of(assessments: [Assessment], plan: Plan) -> Ending {
   if is_disputed or not plan.retakes.is_empty() { :needs_attention } else { :all_cropped }
 }
 
+fn saved_rules_folder() -> Path {
+  settings.path("XDG_STATE_HOME/sitting")
+    else settings.path("LOCALAPPDATA/sitting")
+    else settings.path("HOME/.local/state/sitting")
+    else fail settings.invalid("HOME", "it isn't set")
+}
+
 fn connect() -> (Server, Server) {
   general = settings.url("RULES_URL") else fail settings.invalid("RULES_URL", "it isn't set")
   center = settings.url("CENTER_URL") else fail settings.invalid("CENTER_URL", "it isn't set")
-  (server.at(general), server.at(center))
+  folder = saved_rules_folder()
+  (server.at(general, folder), server.at(center, folder))
 }
 
-fn assess(
-  applications: [Application],
-  day: Date,
-  general: Server,
-  center: Server,
-) -> List<Assessment> {
+fn assess(options: Options, today: Date, general: Server, center: Server) -> List<Assessment> {
+  applications = Set.of(options.applications).keys()
   names = applications.map(application => application.name)
 
   // The report says what went wrong with a call, so the client needn't log it.
   with Http = client.new_pool(quiet: true) {
     (from_general, from_center) =
-      tasks.all(() => general.catalog(names), () => center.catalog(names))
-    applications.map(application => application.assess(day, from_general, from_center))
+      tasks.all(() => general.catalog(names, today), () => center.catalog(names, today))
+    applications.map(
+      application => application.assess(options.on else today, from_general, from_center)
+    )
   }
 }
 
@@ -97,8 +103,7 @@ fn main() -> u8 {
     return io.report(Ending.bad_setting.exit_code, "sitting: {e}")
   }
 
-  day = options.on else local.to_local(Clock.now()).date
-  assessments = assess(Set.of(options.applications).keys(), day, general, center)
+  assessments = assess(options, local.to_local(Clock.now()).date, general, center)
   sitting = options.sitting()
   answer = plan.make(sitting, assessments.flat_map(assessment => assessment.orders()))
   io.write_stdout(report.text(sitting, assessments, answer)) catch e {

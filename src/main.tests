@@ -1,7 +1,9 @@
 // These tests run the real main against two fake servers, which start out with the rules in demo/.
 // Each test begins on 2027-03-01 at 09:00 UTC.
+import tasks
 import server/scenarios {
   CommandResult, FakeResponse, PeerRequest, Peers, peer_address, run_command, set_peer, wait,
+  write_file,
 }
 
 with scenarios
@@ -23,7 +25,11 @@ Servers is Peers {
 with Peers = Servers { documents: Map.of(demo, ((name, bytes)) => ("{name}", bytes.utf8_lossy())) }
 
 fn at_the_shop(story: fn()) {
-  variables: [Str] = ["RULES_URL={peer_address("general")}", "CENTER_URL={peer_address("center")}"]
+  variables: [Str] = [
+    "XDG_STATE_HOME=state",
+    "RULES_URL={peer_address("general")}",
+    "CENTER_URL={peer_address("center")}",
+  ]
   scenarios.run(main, autostart: false, settings: variables, story)
 }
 
@@ -154,5 +160,131 @@ test "both servers have to be named" {
   scenarios.run(main, autostart: false, () => {
     run = sit("us-visa")
     expect run.exit_code == 2 and run.stderr.contains("RULES_URL")
+  })
+}
+
+// ## Saved rules
+
+test "saved rules carry the date of their last check, until they're rechecked" {
+  at_the_shop(() => {
+    _ = sit("schengen-visa")
+    wait(24h)
+    fresh = sit("schengen-visa")
+    expect not fresh.stdout.contains("saved")
+
+    wait(48h)
+    set_peer("center", each(:status(500), :status(403), :drop, :down, :stall))
+    run = sit("schengen-visa")
+    expect run.exit_code == 0 and run.stderr == ""
+    expect run.stdout.lines()[0] == fresh.stdout.lines()[0]
+    expect run.stdout.contains("35 x 45 mm: schengen-visa (rules saved on 2027-03-02)\n")
+    expect run.stdout.contains("NOT RECHECKED: schengen-visa as saved on 2027-03-02")
+    expect run.stdout.contains("NOT RECHECKED: counter as saved on 2027-03-02")
+
+    set_peer("center", :ok)
+    expect not sit("schengen-visa").stdout.contains("saved")
+  })
+}
+
+test "an application carries the date of its oldest saved rule" {
+  at_the_shop(() => {
+    _ = sit("japan-visa")
+    wait(24h)
+    _ = sit("uk-visa")  // This rechecks icao, which both inherit from.
+    set_peer("general", :drop)
+    run = sit("japan-visa")
+    expect run.stdout.contains("japan-visa (rules saved on 2027-03-01)\n")
+    expect run.stdout.contains("icao as saved on 2027-03-02")
+  })
+}
+
+test "a rule that can't be read doesn't replace the saved one" {
+  at_the_shop(() => {
+    _ = sit("japan-visa")
+    Peers.documents["general/icao.json"] = `{"requires": {"glasses": false}}`
+    for _ in 0..2 {
+      wait(24h)
+      run = sit("japan-visa")
+      expect run.stdout.contains("icao as saved on 2027-03-01 (the rule can't be read")
+      expect run.stdout.contains("glasses")
+    }
+  })
+}
+
+test "a withdrawn rule doesn't come back in an outage" {
+  at_the_shop(() => {
+    expect sit("india-passport").exit_code == 1
+    _ = Peers.documents.swap_remove("center/india-passport.json")
+    expect sit("india-passport").exit_code == 0
+    set_peer("center", :drop)
+    run = sit("india-passport")
+    expect run.exit_code == 0
+    expect run.stdout.contains(
+      "not listed\n    NOT RECHECKED: india-passport as saved on 2027-03-01"
+    )
+  })
+}
+
+test "a saved rule's exceptions still begin on time" {
+  at_the_shop(() => {
+    expect sit("--on 2027-01-31 india-passport").exit_code == 0
+    set_peer("center", :drop)
+    expect sit("india-passport").stdout.contains("(by the application center) (rules saved on")
+  })
+}
+
+test "one center's saved rules aren't used for another" {
+  at_the_shop(() => {
+    _ = sit("schengen-visa")
+    other = peer_address("other")
+    set_peer("other", :drop)
+    run = run_command("CENTER_URL={other} --size 4000 6000 {face} --background white schengen-visa")
+    expect run.exit_code == 3 and run.stdout.contains("there's no saved copy")
+  })
+}
+
+test "rules that can't be saved are still used" {
+  at_the_shop(() => {
+    write_file("state", "This is in the folder's way.")
+    run = sit("us-visa")
+    expect run.exit_code == 0 and run.stderr.contains("couldn't save the rule us-visa")
+  })
+}
+
+// Yesterday's rules for schengen-visa are saved, and the center has changed them since.
+fn after_a_change(story: fn()) {
+  at_the_shop(() => {
+    _ = sit("schengen-visa")
+    wait(24h)
+    Peers.documents["center/counter.json"] = `{"requires": {"min_dpi": 700}}`
+    story()
+  })
+}
+
+fn expect_current_or_dated(run: CommandResult) {
+  expect run.stdout.contains("at least 700 dpi")
+    != run.stdout.contains("counter as saved on 2027-03-01")
+}
+
+test "whatever fails, old rules are never shown without their date" {
+  after_a_change(() => {
+    run = simulate(() => sit("schengen-visa"))
+    if run.exit_code == 0 { expect_current_or_dated(run) }
+
+    set_peer("general", :status(500))
+    set_peer("center", :status(500))
+    offline = sit("schengen-visa")
+    expect offline.exit_code == 0
+    expect_current_or_dated(offline)
+  })
+}
+
+test "two counters can work at once" {
+  after_a_change(() => {
+    set_peer("center", :flaky(30))
+    for run in simulate(only: [], () => tasks.map_index(2, _ => sit("schengen-visa"))) {
+      expect run.exit_code == 0 and run.stderr == ""
+      expect_current_or_dated(run)
+    }
   })
 }

@@ -1,7 +1,7 @@
 // Words the answer for the person at the counter.
 import printf
 import time { Date }
-import ./application { Assessment, Statement }
+import ./application { Application, Assessment, Statement }
 import ./crop { Crop, Photo }
 import ./framing { Measure, PrintSize }
 import ./plan { Plan, Refusal, Retake, SharedCrop, Sitting }
@@ -121,9 +121,12 @@ fn contradiction_line(readings: [Reading]) -> Text {
 
 fn statement_lines(statement: Statement, day: Date) -> List<Text> {
   chain = statement.chain
-  if chain.rules.is_empty() { return ["  {statement.source.title}: not listed"] }
+  summary = if chain.rules.is_empty() { "not listed" } else { terms_text(statement.terms) }
+  var lines: List<Text> = ["  {statement.source.title}: {summary}"]
+  for saved in chain.unchecked {
+    lines.push("    NOT RECHECKED: {saved.name} as saved on {saved.checked_on} ({saved.why})")
+  }
 
-  var lines: List<Text> = ["  {statement.source.title}: {terms_text(statement.terms)}"]
   if chain.names.size > 1 {
     lines.push("    inherits from {chain.names[1..].join(", then ")}")
   }
@@ -142,7 +145,7 @@ fn statement_lines(statement: Statement, day: Date) -> List<Text> {
 }
 
 fn rules_section(assessment: Assessment) -> List<Text> {
-  var lines: List<Text> = ["Rules for {assessment.label} on {assessment.day}:"]
+  var lines: List<Text> = ["Rules for {assessment.application.name} on {assessment.day}:"]
   if assessment.outcome is :disputed(readings) { lines.push(contradiction_line(readings)) }
   for statement in assessment.statements {
     lines.append(statement_lines(statement, assessment.day))
@@ -151,8 +154,8 @@ fn rules_section(assessment: Assessment) -> List<Text> {
   lines
 }
 
-fn unanswered_section(label: Str, reasons: [Text]) -> List<Text> {
-  var lines: List<Text> = ["No answer for {label}:"]
+fn unanswered_section(application: Application, reasons: [Text]) -> List<Text> {
+  var lines: List<Text> = ["No answer for {application}:"]
   for reason in reasons { lines.push("  {reason}") }
   lines
 }
@@ -163,7 +166,7 @@ pub fn text(sitting: Sitting, assessments: [Assessment], plan: Plan) -> Text {
   for again in plan.retakes { sections.push(retake_section(again, sitting)) }
   for assessment in assessments {
     if assessment.outcome is :unanswered(reasons) {
-      sections.push(unanswered_section(assessment.label, reasons))
+      sections.push(unanswered_section(assessment.application, reasons))
     }
   }
 

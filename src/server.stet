@@ -1,17 +1,22 @@
 // Fetches rules from a server. Both sources publish them in the same way.
 import tasks
+import time { Date }
 import web
-import ./catalog { Catalog, Listing, Lookup }
+import ./archive { Archive, Saved }
+import ./catalog { Catalog, Listing, Lookup, Unchecked }
 import ./rules { RuleName }
 
-pub type Server { api: web.Client }
+pub type Server { api: web.Client, archive: Archive }
 
 type NoListing { reason: Text }
 
 // A customer is waiting, so a server gets one short second chance.
-pub fn at(url: Url) -> Server {
+pub fn at(url: Url, saved_rules: Path) -> Server {
   retry = web.Retry { max_attempts: 2, time_limit: 12s }
-  Server { api: web.Client { site: web.site(url), timeout: 5s, retry } }
+  Server {
+    api: web.Client { site: web.site(url), timeout: 5s, retry },
+    archive: archive.for_server(saved_rules, url),
+  }
 }
 
 fn Server.ask(self, name: RuleName) -> Listing {
@@ -21,24 +26,44 @@ fn Server.ask(self, name: RuleName) -> Listing {
   :response(response) = sent else fail NoListing { reason: sent.describe() }
   match response.status {
     200 => :listed(rules.parse(response.body) catch e {
-      fail NoListing { reason: "the rule can't be read: {e.text()}" }
+      place = if e.path.is_empty() { "" } else { " at {e.path}" }
+      fail NoListing { reason: "the rule can't be read{place}: {e.reason}" }
     })
     404 | 410 => :not_listed
     else => fail NoListing { reason: "the server answered {response.status}" }
   }
 }
 
-fn Server.look_up(self, name: RuleName) -> Lookup {
-  :current(@ask(name) catch e { return :failed(e.reason) })
+fn Server.fall_back(self, name: RuleName, why: Str) -> Lookup {
+  claim result is not :current(_)
+
+  found = @archive.load(name) catch e {
+    return :failed("{why}, and the saved copy can't be read: {e}")
+  }
+
+  saved = found else return :failed("{why}, and there's no saved copy")
+  :saved(saved.listing, Unchecked { name, checked_on: saved.checked_on, why })
+}
+
+fn Server.look_up(self, name: RuleName, today: Date) -> Lookup {
+  // A rule is only called current if the server has just given it.
+  claim if result is :current(current) { Server.ask(name: name) returned current }
+
+  listing = @ask(name) catch e { return @fall_back(name, e.reason) }
+  @archive.save(name, Saved { checked_on: today, listing }) catch e {
+    Log.line("sitting: couldn't save the rule {name}: {e}")
+  }
+
+  :current(listing)
 }
 
 // Looks up the applications and all that they inherit from, a generation at a time. Each name is
 // looked up once, so applications with a common ancestor get the same version of it.
-pub fn Server.catalog(self, applications: [RuleName]) -> Catalog {
+pub fn Server.catalog(self, applications: [RuleName], today: Date) -> Catalog {
   var found = Catalog {}, wanted = Set.of(applications)
   for _ in 0..catalog.max_chain {
     names = wanted.keys().filter(name => not found.lookups.has(name))
-    lookups = tasks.map(names, max_tasks: 4, name => @look_up(name))
+    lookups = tasks.map(names, max_tasks: 4, name => @look_up(name, today))
     wanted = Set.of(lookups.filter_map(lookup => lookup.parent()))
     for at, lookup in take lookups { found.lookups[names[at]] = lookup }
   }

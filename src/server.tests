@@ -1,4 +1,8 @@
+import system { FakeDisk }
 import ./catalog { BrokenChain, Chain }
+import ./samples { day }
+
+with Fs, Disk, FileInfo, FileControl = FakeDisk.new()
 
 const base = "https://rules.example"
 
@@ -8,14 +12,18 @@ fn serving(documents: [(Str, Str)]) -> web.FakeHttp {
   }
 }
 
+fn catalog_of(names: [RuleName]) -> Catalog {
+  at("https://rules.example", "saved").catalog(names, day("2027-01-01"))
+}
+
 fn chain_from(edit http: web.FakeHttp, name: RuleName) -> Chain {
-  with Http = edit http { at("https://rules.example").catalog([name]).chain(name) }
+  with Http = edit http { catalog_of([name]).chain(name) }
 }
 
 test "inherited rules are followed, and each is fetched once" {
   var http = serving([("a", `{"inherits": "b"}`), ("b", `{"inherits": "c"}`), ("c", `{}`)])
   with Http = edit http {
-    found = at("https://rules.example").catalog(["a", "b", "a"])
+    found = catalog_of(["a", "b", "a"])
     expect found.chain("a").names == ["a", "b", "c"]
     expect found.chain("b").names == ["b", "c"]
   }
