@@ -30,6 +30,11 @@ spec fn serves(area: Crop, sitting: Sitting, order: Order) -> Bool {
     and (if order.needs.backgrounds is some(allowed) { allowed.has(sitting.background) })
 }
 
+spec fn is_hopeless(sitting: Sitting, order: Order) -> Bool {
+  opaque
+  every area: Crop { not serves(area, sitting, order) }
+}
+
 fn crop_for(sitting: Sitting, orders: [Order]) -> Crop? {
   require orders.size > 0
   claim if result is some(found) {
@@ -42,9 +47,7 @@ fn crop_for(sitting: Sitting, orders: [Order]) -> Crop? {
 
 // Returns none if this photograph will do.
 fn refusal_of(sitting: Sitting, order: Order) -> Refusal? {
-  claim if result is some(refusal) {
-    refusal.order == order and every any_crop: Crop { not serves(any_crop, sitting, order) }
-  }
+  claim if result is some(refusal) { refusal.order == order and is_hopeless(sitting, order) }
 
   if crop.find(sitting.photo, [order.needs.framing]) is none {
     return Refusal { order, flaw: retake.flaw(sitting.photo, order.needs.framing) }
@@ -79,6 +82,10 @@ fn shared_background(current: Background, refusals: [Refusal]) -> Background? {
 }
 
 fn group_refusals(current: Background, refusals: [Refusal]) -> List<Retake> {
+  claim every again in result {
+    every refusal in again.refusals { refusals.has(refusal) }
+  }
+
   groups = grouping.fewest_groups(refusals, group => shared_background(current, group) is not none)
   groups.map(group => Retake {
     background: shared_background(current, group) else panic("a group shares a background"),
@@ -91,8 +98,15 @@ pub fn make(sitting: Sitting, orders: [Order]) -> Plan {
     every order in shared.orders { serves(shared.crop, sitting, order) }
   }
 
+  // Nobody sits again if this photograph would have done.
+  claim every again in result.retakes {
+    every refusal in again.refusals { is_hopeless(sitting, refusal.order) }
+  }
+
   var usable = List<Order>(), refusals = List<Refusal>()
   for order in orders {
+    invariant every refusal in refusals { is_hopeless(sitting, refusal.order) }
+
     if refusal_of(sitting, order) is some(refusal) {
       refusals.push(refusal)
     } else {
