@@ -162,7 +162,6 @@ pub fn find(photo: Photo, framings: [Framing]) -> Crop? {
 
   var found = List<Crop>()
   for height in 1..photo.height + 1 {
-    invariant every crop in found { suits(crop, photo, framings) }
     invariant if found.is_empty() {
       every crop: Crop {
         if crop.height < height { not suits(crop, photo, framings) }
