@@ -45,6 +45,11 @@ Options is cli.Cli {
 }
 
 fn Options.sitting(self) -> Sitting {
+  claim (result.photo.width, result.photo.height) == @size
+  claim (result.photo.center, result.photo.eyes) == @eyes
+  claim result.photo.crown == @crown and result.photo.chin == @chin
+  claim result.background == @background
+
   (width, height) = @size
   (center, eyes) = @eyes
   photo = Photo { width, height, center, crown: @crown, eyes, chin: @chin }

@@ -39,6 +39,12 @@ fn sit(arguments: Str) -> CommandResult {
   run_command("--size 4000 6000 {face} --background white {arguments}")
 }
 
+// The same face, `x` pixels from the left edge.
+fn sit_at(x: Int, arguments: Str) -> CommandResult {
+  moved = "--eyes {x} 2300 --crown 1500 --chin 3200"
+  run_command("--size 4000 6000 {moved} --background white {arguments}")
+}
+
 test "applications share prints and crops" {
   at_the_shop(() => {
     run = sit("schengen-visa us-visa japan-visa kenya-visa us-visa")
@@ -54,6 +60,26 @@ test "applications share prints and crops" {
         Prints of 55 x 55 mm: kenya-visa
           head 35.24 mm, eye height 34.37 mm, top margin 4.04 mm, chin margin 15.71 mm, 1225 dpi
       """)
+  })
+}
+
+test "a crop follows a face that's off to one side" {
+  at_the_shop(() => {
+    (x, left) = each((1800, 331), (2001, 532), (2200, 731))  // Half the crop is 1468.5 px.
+    run = sit_at(x, "us-visa")
+    expect run.exit_code == 0
+    expect run.stdout.starts_with("Crop 1: left {left}, top 1199, 2937 x 2937 px\n")
+  })
+}
+
+test "a face that's too near one side needs more room on that side" {
+  at_the_shop(() => {
+    (x, side) = each((1000, "left"), (3000, "right"))
+    run = sit_at(x, "us-visa")
+    expect run.exit_code == 1
+    expect run.stdout.starts_with(
+      "Retake against the same background:\n  us-visa: leave more room on the {side}\n\n"
+    )
   })
 }
 
