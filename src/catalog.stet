@@ -39,9 +39,27 @@ fn Chain.broken(self, reason: Str) -> BrokenChain {
   BrokenChain { reason: "{reason}{dated_note(@unchecked)}" }
 }
 
+pub spec fn Catalog.is_dated(self, name: Str, dates: [Unchecked]) -> Bool {
+  if @lookups.get(name) is some(:saved(_, unchecked)) { dates.has(unchecked) }
+}
+
 pub fn Catalog.chain(self, application: RuleName) -> Chain {
+  // No saved listing is used without its date, not even one that says "not listed".
+  claim if succeeds {
+    @is_dated(application, result.unchecked)
+      and every name in result.names { @is_dated(name, result.unchecked) }
+  }
+
   var chain = Chain {}, name = application
   loop {
+    invariant if chain.names.is_empty() {
+      name == application
+    } else {
+      chain.names.has(application)
+    }
+
+    invariant every seen in chain.names { @is_dated(seen, chain.unchecked) }
+
     if chain.names.has(name) { fail chain.broken("{name} inherits from itself") }
     if chain.names.size == max_chain {
       fail chain.broken("{application} inherits through more than {max_chain} rules")

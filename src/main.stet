@@ -16,6 +16,7 @@ import ./report
 import ./retake
 import ./server { Server }
 import ./terms { Background }
+import ./archive
 
 type Position = Int where 0 <= it <= retake.max_side
 type Applications = List<Application> where it.size > 0
@@ -85,6 +86,9 @@ fn connect() -> (Server, Server) {
 }
 
 fn assess(options: Options, today: Date, general: Server, center: Server) -> List<Assessment> {
+  // Rules are saved under the day of their check, whatever day they're wanted for.
+  claim before archive.Archive.save(_, _, saved) { saved.checked_on == today }
+
   applications = Set.of(options.applications).keys()
   names = applications.map(application => application.name)
 

@@ -1,5 +1,7 @@
 // These tests run the real main against two fake servers, which start out with the rules in demo/.
 // Each test begins on 2027-03-01 at 09:00 UTC.
+import codec
+import sha256
 import tasks
 import server/scenarios {
   CommandResult, FakeResponse, PeerRequest, Peers, peer_address, run_command, set_peer, wait,
@@ -209,6 +211,44 @@ test "saved rules carry the date of their last check, until they're rechecked" {
 
     set_peer("center", :ok)
     expect not sit("schengen-visa").stdout.contains("saved")
+  })
+}
+
+test "a saved rule's date is the day of its check, and not the day of handing in" {
+  at_the_shop(() => {
+    _ = sit(each("--on 2027-06-01 us-visa", "--on 2026-06-01 us-visa", "us-visa@2027-06-01"))
+    wait(48h)
+    set_peer(each("general", "center"), :drop)
+    run = sit("--on 2027-07-01 us-visa")
+    expect run.stdout.contains("50.8 x 50.8 mm: us-visa (rules saved on 2027-03-01)\n")
+    expect run.stdout.contains("NOT RECHECKED: us-visa as saved on 2027-03-01")
+  })
+}
+
+test "retakes, contradictions and refusals carry the date too" {
+  at_the_shop(() => {
+    Peers.documents["center/orphan.json"] = `{"inherits": "gone"}`
+    _ = sit("uk-visa india-passport orphan")
+    wait(24h)
+    set_peer("center", :drop)
+    printed = sit("uk-visa india-passport orphan").stdout
+    note = "(rules saved on 2027-03-01)"
+    expect printed.contains("  uk-visa {note}: the background must be")
+    expect printed.contains("india-passport (by the general rules) {note}\n")
+    expect printed.contains("india-passport (by the application center) {note}\n")
+    expect printed.contains("orphan inherits from gone, which isn't listed {note}\n")
+  })
+}
+
+test "a saved copy that's damaged isn't used" {
+  at_the_shop(() => {
+    _ = sit("us-visa")
+    key = codec.hex(sha256.sha256(peer_address("center"))[..16])
+    write_file("state/sitting/{key}/us-visa.json", each("", `{"listing": "not_listed"}`))
+    set_peer("center", :drop)
+    run = sit("us-visa")
+    expect run.exit_code == 3 and not run.stdout.contains("Crop")
+    expect run.stdout.contains("the saved copy can't be read")
   })
 }
 

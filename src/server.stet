@@ -36,6 +36,11 @@ fn Server.ask(self, name: RuleName) -> Listing {
 
 fn Server.fall_back(self, name: RuleName, why: Str) -> Lookup {
   claim result is not :current(_)
+  claim if result is :saved(listing, unchecked) {
+    last Archive.load(name: name) returned some(loaded)
+      and listing == loaded.listing
+      and unchecked.checked_on == loaded.checked_on
+  }
 
   found = @archive.load(name) catch e {
     return :failed("{why}, and the saved copy can't be read: {e}")
@@ -48,6 +53,14 @@ fn Server.fall_back(self, name: RuleName, why: Str) -> Lookup {
 fn Server.look_up(self, name: RuleName, today: Date) -> Lookup {
   // A rule is only called current if the server has just given it.
   claim if result is :current(current) { Server.ask(name: name) returned current }
+
+  // Only such an answer is saved, so falling back on a rule never renews its date.
+  claim before Archive.save(_, saved_as, saved) {
+    saved_as == name
+      and saved.checked_on == today
+      and last Server.ask(name: name) returned answer
+      and answer == saved.listing
+  }
 
   listing = @ask(name) catch e { return @fall_back(name, e.reason) }
   @archive.save(name, Saved { checked_on: today, listing }) catch e {
