@@ -13,13 +13,25 @@ with scenarios
 const demo = embed "../demo/"
 
 // The keys are paths such as "center/us-visa.json".
-shared type Servers { documents: Map<Text, Text> }
+shared type Servers {
+  documents: Map<Text, Text>,
+  redirects: Map<Text, Text> = Map(),
+  missing_status: Int = 404,
+}
 
 Servers is Peers {
   fn respond(edit self, request: PeerRequest) -> FakeResponse {
     expect request.route is ["GET", _]
-    body = @documents.get("{request.peer}/{request.route[1]}")
-      else return FakeResponse { status: 404 }
+
+    // Without this, a proxy could answer with an old copy, which would pass for current.
+    expect request.header("cache-control") == "no-cache"
+
+    path = "{request.peer}/{request.route[1]}"
+    if @redirects.get(path) is some(location) {
+      return FakeResponse { status: 301, headers: [("location", location)] }
+    }
+
+    body = @documents.get(path) else return FakeResponse { status: @missing_status }
     FakeResponse { body }
   }
 }
@@ -100,6 +112,19 @@ test "a retake is asked for, with every reason" {
   })
 }
 
+test "a retake says when more room wouldn't help" {
+  at_the_shop(() => {
+    (requires, reason) = each(
+      (`{"min_dpi": 2000}`, "the face has too few pixels for 2000 dpi\n"),
+      (`{"top_margin": {"min": "14 mm"}}`, "no whole-pixel crop fits the head, eyes and margins"),
+    )
+    Peers.documents["center/us-visa.json"] = "\{\"requires\": {requires}}"
+    run = sit("us-visa")
+    expect run.exit_code == 1
+    expect run.stdout.starts_with("Retake against the same background:\n  us-visa: {reason}")
+  })
+}
+
 test "a contradiction shows both sources, and is cropped for both" {
   at_the_shop(() => {
     run = sit("india-passport us-visa")
@@ -115,6 +140,40 @@ test "a contradiction shows both sources, and is cropped for both" {
           inherits from counter
           exception in india-passport from 2027-02-01 until 2027-12-31: new scanners
       """)
+  })
+}
+
+test "a contradiction shows every requirement of both sources" {
+  at_the_shop(() => {
+    Peers.documents["general/visa.json"] = """
+      \{"requires": \{
+        "size": \{"width": "35 mm", "height": "4.5 cm"},
+        "head": \{"min": "70%", "max": "1 3/8 in"},
+        "eye_height": \{"min": "23 mm"},
+        "top_margin": \{"max": "6 mm"},
+        "chin_margin": \{"min": "5 mm", "max": "20.5%"},
+        "backgrounds": ["white", "cream"],
+        "min_dpi": 300
+      }}
+      """
+    Peers.documents["center/visa.json"] = """
+      \{"requires": \{
+        "head": \{"max": "30 mm"},
+        "eye_height": \{"min": "20 mm", "max": "31 mm"},
+        "top_margin": \{"min": "7 mm"},
+        "chin_margin": \{"max": "4 mm"},
+        "backgrounds": ["blue"],
+        "min_dpi": 600
+      }}
+      """
+    run = sit("visa")
+    expect run.exit_code == 1
+    expect run.stdout.lines().last_items(4).join("\n") == """
+      Rules for visa on 2027-03-01:
+        CONTRADICTION on head, top margin, chin margin, background. Ask the center which applies.
+        general rules: size 35 x 45 mm, head 70% to 34.925 mm, eye height at least 23 mm, top margin at most 6 mm, chin margin 5 mm to 20.5%, background white or cream, at least 300 dpi
+        application center: head at most 30 mm, eye height 20 mm to 31 mm, top margin at least 7 mm, chin margin at most 4 mm, background blue, at least 600 dpi
+      """
   })
 }
 
@@ -153,12 +212,36 @@ test "an application with no rules doesn't hold up the others" {
   })
 }
 
+test "rules that give nothing to crop by are shown, with the reason" {
+  at_the_shop(() => {
+    (requires, reason) = each(
+      (`"head": {"min": "50 mm"}`, "neither source gives the size of the print"),
+      (
+        `"head": {"min": "50 mm"}, "size": {"width": "35 mm", "height": "45 mm"}`,
+        "application center: no face could meet these measurements",
+      ),
+    )
+    Peers.documents["center/visa.json"] = "\{\"requires\": \{{requires}}}"
+    run = sit("visa")
+    expect run.exit_code == 3 and run.stdout.starts_with("No answer for visa:\n  {reason}\n")
+    expect run.stdout.ends_with("head at least 50 mm\n")
+  })
+}
+
 test "there's no crop from half of the rules" {
   at_the_shop(() => {
     set_peer("center", :status(503))
     run = sit("us-visa")
     expect run.exit_code == 3 and not run.stdout.contains("Crop")
     expect run.stdout.contains("application center: couldn't get us-visa: the server answered 503")
+  })
+}
+
+test "a rule that has moved is followed, still past any cache" {
+  at_the_shop(() => {
+    Peers.redirects["center/us-visa.json"] = "/counter.json"
+    run = sit("us-visa")
+    expect run.exit_code == 0 and run.stdout.ends_with("application center: at least 600 dpi\n")
   })
 }
 
@@ -281,7 +364,11 @@ test "a withdrawn rule doesn't come back in an outage" {
   at_the_shop(() => {
     expect sit("india-passport").exit_code == 1
     _ = Peers.documents.swap_remove("center/india-passport.json")
-    expect sit("india-passport").exit_code == 0
+    Peers.missing_status = each(404, 410)
+    withdrawn = sit("india-passport")
+    expect withdrawn.exit_code == 0 and not withdrawn.stdout.contains("saved")
+    expect withdrawn.stdout.ends_with("application center: not listed\n")
+
     set_peer("center", :drop)
     run = sit("india-passport")
     expect run.exit_code == 0

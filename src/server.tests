@@ -56,6 +56,19 @@ test "a chain may have a hundred rules, and no more" {
   }
 }
 
+test "only a 404 or a 410 means that a rule isn't listed" {
+  status = each(200..600)
+  var http = web.FakeHttp { by_url: Map.of_pairs([("{base}/a.json", web.reply(u16(status)))]) }
+  with Http = edit http {
+    lookup = catalog_of(["a"]).lookups["a"]
+    if status is 404 | 410 {
+      expect lookup == :current(:not_listed)
+    } else {
+      expect lookup is :failed(_)
+    }
+  }
+}
+
 test "an error or an unreadable rule isn't taken for a missing one" {
   reply = each(web.reply(403), web.reply(500), web.reply(204), web.reply(200, `{"requires": {`))
   var http = web.FakeHttp { replies: [reply] }
