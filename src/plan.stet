@@ -1,4 +1,6 @@
 // Decides which applications share a crop, and which need another photograph.
+part proofs/plan
+
 import ./crop { Crop, Photo }
 import ./framing { Framing }
 import ./grouping
@@ -23,16 +25,28 @@ pub data Retake { background: Background, refusals: List<Refusal> }
 
 pub data Plan { crops: List<SharedCrop>, retakes: List<Retake> }
 
+spec fn accepts(order: Order, background: Background) -> Bool {
+  if order.needs.backgrounds is some(allowed) { allowed.has(background) }
+}
+
 spec fn serves(area: Crop, sitting: Sitting, order: Order) -> Bool {
   crop.is_inside(area, sitting.photo)
     and crop.is_centered(area, sitting.photo)
     and crop.meets(area, sitting.photo, order.needs.framing)
-    and (if order.needs.backgrounds is some(allowed) { allowed.has(sitting.background) })
+    and accepts(order, sitting.background)
 }
 
 spec fn is_hopeless(sitting: Sitting, order: Order) -> Bool {
   opaque
   every area: Crop { not serves(area, sitting, order) }
+}
+
+spec fn times_cropped(crops: [SharedCrop], order: Order) -> Int {
+  crops.sum(shared => shared.orders.count_of(order))
+}
+
+spec fn times_refused(retakes: [Retake], order: Order) -> Int {
+  retakes.sum(again => again.refusals.count(refusal => refusal.order == order))
 }
 
 fn crop_for(sitting: Sitting, orders: [Order]) -> Crop? {
@@ -59,20 +73,36 @@ fn refusal_of(sitting: Sitting, order: Order) -> Refusal? {
 // Prints cost money and crops don't, so this first makes the fewest sets of prints of each size,
 // and only then lets sets of different sizes share a crop.
 fn group_orders(sitting: Sitting, orders: [Order]) -> List<List<Order>> {
+  claim every order: Order { times_in(result, order) == orders.count_of(order) }
+
   var print_sets = List<List<Order>>()
-  for _, same_size in orders.group_by(order => order.needs.framing.print) {
-    print_sets.append(
-      grouping.fewest_groups(same_size, group => crop_for(sitting, group) is not none)
-    )
+  by_size = orders.group_by(order => order.needs.framing.print)
+  for print, same_size in by_size {
+    invariant every order: Order {
+      times_in(print_sets, order)
+        == if _rest.has(order.needs.framing.print) { 0 } else { orders.count_of(order) }
+    }
+
+    sets = grouping.fewest_groups(same_size, group => crop_for(sitting, group) is not none)
+    proof groups_keep_counts(sets, same_size)
+    proof filter_keeps_counts(orders, print)
+    print_sets.append(sets)
   }
 
-  grouping
-    .fewest_groups(print_sets, sets => crop_for(sitting, sets.flat_map(set => set)) is not none)
-    .map(sets => sets.flat_map(set => set))
+  merged = grouping.fewest_groups(
+    print_sets,
+    sets => crop_for(sitting, sets.flat_map(set => set)) is not none,
+  )
+  proof merging_keeps_counts(merged, print_sets)
+  merged.map(sets => sets.flat_map(set => set))
 }
 
 // Prefers the background that's already up.
 fn shared_background(current: Background, refusals: [Refusal]) -> Background? {
+  claim if result is some(color) {
+    every refusal in refusals { accepts(refusal.order, color) }
+  }
+
   var candidates: List<Background> = [current]
   for refusal in refusals {
     if refusal.order.needs.backgrounds is some(allowed) { candidates.extend(allowed) }
@@ -83,10 +113,17 @@ fn shared_background(current: Background, refusals: [Refusal]) -> Background? {
 
 fn group_refusals(current: Background, refusals: [Refusal]) -> List<Retake> {
   claim every again in result {
-    every refusal in again.refusals { refusals.has(refusal) }
+    every refusal in again.refusals {
+      refusals.has(refusal) and accepts(refusal.order, again.background)
+    }
+  }
+
+  claim every order: Order {
+    times_refused(result, order) == refusals.count(refusal => refusal.order == order)
   }
 
   groups = grouping.fewest_groups(refusals, group => shared_background(current, group) is not none)
+  proof groups_keep_refusals(groups, refusals)
   groups.map(group => Retake {
     background: shared_background(current, group) else panic("a group shares a background"),
     refusals: group,
@@ -103,8 +140,24 @@ pub fn make(sitting: Sitting, orders: [Order]) -> Plan {
     every refusal in again.refusals { is_hopeless(sitting, refusal.order) }
   }
 
+  // Nor against a background that would be refused in its turn.
+  claim every again in result.retakes {
+    every refusal in again.refusals { accepts(refusal.order, again.background) }
+  }
+
+  // No order is left out, repeated or made up.
+  claim every order: Order {
+    times_cropped(result.crops, order) + times_refused(result.retakes, order)
+      == orders.count_of(order)
+  }
+
   var usable = List<Order>(), refusals = List<Refusal>()
-  for order in orders {
+  for at, order in orders {
+    invariant every other: Order {
+      usable.count_of(other) + refusals.count(refusal => refusal.order == other)
+        == orders[..at].count_of(other)
+    }
+
     invariant every refusal in refusals { is_hopeless(sitting, refusal.order) }
 
     if refusal_of(sitting, order) is some(refusal) {
@@ -115,7 +168,10 @@ pub fn make(sitting: Sitting, orders: [Order]) -> Plan {
   }
 
   var crops = List<SharedCrop>()
-  for group in group_orders(sitting, usable) {
+  groups = group_orders(sitting, usable)
+  for at, group in groups {
+    invariant every order: Order { times_cropped(crops, order) == times_in(groups[..at], order) }
+
     found = crop_for(sitting, group) else panic("a group shares a crop")
     crops.push(SharedCrop { crop: found, orders: group })
   }
