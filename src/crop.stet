@@ -1,7 +1,7 @@
 // Finds a crop that suits several framings at once. The search is over whole pixels from the
 // start, so there's no rounding afterward that could push a measurement over its limit.
 import ./framing { Framing, PrintSize, Range, Side }
-import ./units { nanometers_per_inch }
+import ./units { nanometers_per_inch, ticks_per_nanometer }
 
 // A distance from a photograph's left or top edge.
 pub type Pixels = Int where 0 <= it <= 10_000_000
@@ -34,7 +34,7 @@ pub spec fn is_centered(crop: Crop, photo: Photo) -> Bool {
 
 // On paper, a distance is `pixels * print_height / crop_height` long.
 spec fn prints_within(pixels: Int, crop_height: Int, print_height: Int, range: Range) -> Bool {
-  range.min * crop_height <= pixels * print_height <= range.max * crop_height
+  range.min * crop_height <= pixels * print_height * ticks_per_nanometer <= range.max * crop_height
 }
 
 pub spec fn meets(crop: Crop, photo: Photo, framing: Framing) -> Bool {
@@ -79,9 +79,10 @@ fn in_pixels(range: Range, crop_height: Pixels, print_height: Side) -> Span {
       == prints_within(pixels, crop_height, print_height, range)
   }
 
+  paper = print_height * ticks_per_nanometer
   Span {
-    first: (range.min * crop_height).ceil_div(print_height),
-    last: range.max * crop_height / print_height,
+    first: range.min.mul_div(crop_height, paper, :ceiling) else panic("it's at most 10^16"),
+    last: range.max.mul_div(crop_height, paper, :floor) else panic("it's at most 10^16"),
   }
 }
 
@@ -139,6 +140,7 @@ fn crop_of_size(photo: Photo, framings: [Framing], width: Pixels, height: Pixels
 
     allowed = tops_for(photo, width, height, framing)
     tops.narrow(allowed.first, allowed.last)
+    if tops.first > tops.last { return none }
   }
 
   var lefts = Span { first: 0, last: photo.width - width }

@@ -6,7 +6,7 @@ test "a crop is in the middle of what's allowed" {
     == Crop { left: 1125, top: 1225, width: 1750, height: 2250 }
 }
 
-test "ranges that only touch can share a crop, and ranges a nanometer apart can't" {
+test "ranges that only touch can share a crop, and ranges a tick apart can't" {
   small = print_of(35, 45, mm(29, 34))
   var large = print_of(35, 45, mm(34, 36))
   expect find(portrait, [small, large])?.height == 2250
@@ -27,6 +27,10 @@ test "a crop may touch the photograph's edges, but not cross them" {
   expect find(tight, [framing]) == Crop { left: 0, top: 0, width: 1750, height: 2250 }
   expect find(Photo { ..tight, center: 874 }, [framing]) is none
   expect find(Photo { ..tight, height: 2249 }, [framing]) is none
+}
+
+test "the largest limits and crops don't overflow" {
+  expect in_pixels(mm(1000, 1000), 10_000_000, 1).last == 10_000_000_000_000_000
 }
 
 test "a crop has enough pixels for the print" {

@@ -1,11 +1,11 @@
-// What an application asks of a print's geometry, with every length in nanometers.
-import ./units { Nanometers }
+// What an application asks of a print's geometry.
+import ./units { Nanometers, Ticks, ticks_per_nanometer }
 
 pub type Side = Nanometers where it > 0
 pub data PrintSize { width: Side, height: Side }
 
 // Both ends are allowed. It's empty if `min` is above `max`.
-pub data Range { min: Nanometers, max: Nanometers }
+pub data Range { min: Ticks, max: Ticks }
 
 pub data Layout {
   head: Range,         // from the chin to the crown
@@ -55,20 +55,21 @@ spec fn allows(range: Range, length: Int) -> Bool { range.min <= length <= range
 // rule each other out, since the head and the two margins add up to the print's height.
 pub fn Layout.is_possible(self, print_height: Side) -> Bool {
   // The chin, the eyes and the crown are heights above the bottom edge.
-  claim every chin: Nanometers, eyes: Nanometers, crown: Nanometers {
+  claim every chin: Ticks, eyes: Ticks, crown: Ticks {
     if chin <= eyes <= crown
         and allows(@head, crown - chin)
         and allows(@eye_height, eyes)
-        and allows(@top_margin, print_height - crown)
+        and allows(@top_margin, print_height * ticks_per_nanometer - crown)
         and allows(@chin_margin, chin) {
       result
     }
   }
 
+  top_edge = print_height * ticks_per_nanometer
   lowest_chin = @chin_margin.min
   highest_chin = min(@chin_margin.max, @eye_height.max)
-  lowest_crown = max(print_height - @top_margin.max, @eye_height.min)
-  highest_crown = print_height - @top_margin.min
+  lowest_crown = max(top_edge - @top_margin.max, @eye_height.min)
+  highest_crown = top_edge - @top_margin.min
   @head.min <= @head.max
     and @eye_height.min <= @eye_height.max
     and lowest_chin <= highest_chin

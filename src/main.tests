@@ -187,6 +187,20 @@ test "a contradiction is shown even if one side can't be cropped for" {
   })
 }
 
+// 70.25% of 1 3/8 in falls between two nanometers.
+test "sources that meet at one percentage agree, and a face that's exactly there is cropped" {
+  at_the_shop(() => {
+    Peers.documents["general/visa.json"] = """
+      \{"requires": \{"size": \{"width": "1 3/8 in", "height": "1 3/8 in"}, "head": \{"max": "70.25%"}}}
+      """
+    Peers.documents["center/visa.json"] = `{"requires": {"head": {"min": "70.25%"}}}`
+    measured = "--eyes 2000 2300 --crown 1500 --chin 3186"  // The head is 70.25% of 2400 px.
+    run = run_command("--size 4000 6000 {measured} --background white visa")
+    expect run.exit_code == 0
+    expect run.stdout.starts_with("Crop 1: left 800, top 1143, 2400 x 2400 px\n")
+  })
+}
+
 test "exceptions go by the day that the application is handed in" {
   at_the_shop(() => {
     expect sit("--on 2027-01-31 india-passport").exit_code == 0

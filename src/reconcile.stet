@@ -1,6 +1,7 @@
 // Combines what the two sources require of one application, or finds where they contradict.
 import ./framing { Framing, Measure, PrintSize, Range }
 import ./terms { Background, Backgrounds, Limits, Terms }
+import ./units { ticks_per_nanometer }
 
 pub table Source | title: Str {
   general        | "general rules"
@@ -29,10 +30,10 @@ pub type Verdict =
 // ## What it means to follow a source
 
 spec fn is_within(range: Range, limits: Limits, print_height: Int) -> Bool {
-  (if limits.min is some(:fixed(length)) { range.min >= length })
-    and (if limits.max is some(:fixed(length)) { range.max <= length })
-    and (if limits.min is some(:share(share)) { range.min * 10_000 >= share * print_height })
-    and (if limits.max is some(:share(share)) { range.max * 10_000 <= share * print_height })
+  (if limits.min is some(:fixed(length)) { range.min >= length * ticks_per_nanometer })
+    and (if limits.max is some(:fixed(length)) { range.max <= length * ticks_per_nanometer })
+    and (if limits.min is some(:share(share)) { range.min >= share * print_height })
+    and (if limits.max is some(:share(share)) { range.max <= share * print_height })
 }
 
 spec fn follows(needs: Needs, terms: Terms) -> Bool {

@@ -14,7 +14,11 @@ pub const portrait = Photo {
   chin: 3200,
 }
 
-pub fn mm(min: Int, max: Int) -> Range { Range { min: min * 1_000_000, max: max * 1_000_000 } }
+const ticks_per_mm = 10_000_000_000
+
+pub fn mm(min: Int, max: Int) -> Range {
+  Range { min: min * ticks_per_mm, max: max * ticks_per_mm }
+}
 
 // A print of this size in millimeters, with a limit on the head's size alone.
 pub fn print_of(width: Int, height: Int, head: Range) -> Framing {

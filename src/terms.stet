@@ -76,8 +76,8 @@ pub fn Terms.limits(self, measure: Measure) -> Limits {
 // Where no limit is stated, a measure only has to fit on the print.
 fn Limits.range(self, print_height: Side) -> Range {
   Range {
-    min: if @min is some(length) { length.as_minimum(print_height) } else { 0 },
-    max: if @max is some(length) { length.as_maximum(print_height) } else { print_height },
+    min: (@min else :fixed(0)).in_ticks(print_height),
+    max: (@max else :fixed(print_height)).in_ticks(print_height),
   }
 }
 

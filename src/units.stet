@@ -77,24 +77,19 @@ pub fn exact_mm(length: Nanometers) -> Text {
   Millionths.units(length).text().without_trailing_zeros()
 }
 
-// A share of a height may fall between two nanometers. These two round it toward the inside of the
-// range that it limits.
-pub fn Length.as_minimum(self, print_height: Nanometers) -> Nanometers {
-  claim if self is :fixed(length) { result == length }
-  claim if self is :share(share) { 0 <= result * 10_000 - share * print_height < 10_000 }
+// A share of a height may fall between two nanometers, but it's always a whole number of ticks. So
+// a limit is never rounded, which would either let a bad crop through or refuse a good one.
+pub const ticks_per_nanometer = 10_000
+pub type Ticks = Int where 0 <= it <= 1_000_000_000 * ticks_per_nanometer
 
-  match self {
-    :fixed(length) => length
-    :share(share) => (share * print_height).ceil_div(10_000)
+pub fn Length.in_ticks(self, print_height: Nanometers) -> Ticks {
+  claim if self is :fixed(length) { result == length * ticks_per_nanometer }
+  claim if self is :share(share) {
+    result * 10_000 == share * print_height * ticks_per_nanometer
   }
-}
-
-pub fn Length.as_maximum(self, print_height: Nanometers) -> Nanometers {
-  claim if self is :fixed(length) { result == length }
-  claim if self is :share(share) { 0 <= share * print_height - result * 10_000 < 10_000 }
 
   match self {
-    :fixed(length) => length
-    :share(share) => share * print_height / 10_000
+    :fixed(length) => length * ticks_per_nanometer
+    :share(share) => share * print_height
   }
 }
