@@ -49,21 +49,34 @@ pub fn Layout.narrow(edit self, measure: Measure, other: Layout) {
   }
 }
 
+// A face on a print, by its heights above the bottom edge.
+pub spec data Face { chin: Int, eyes: Int, crown: Int }
+
 spec fn allows(range: Range, length: Int) -> Bool { range.min <= length <= range.max }
+
+pub spec fn Layout.fits(self, face: Face, print_height: Side) -> Bool {
+  face.chin <= face.eyes <= face.crown
+    and allows(@head, face.crown - face.chin)
+    and allows(@eye_height, face.eyes)
+    and allows(@top_margin, print_height * ticks_per_nanometer - face.crown)
+    and allows(@chin_margin, face.chin)
+}
+
+// This face fits if any does. It has the lowest chin, then crown, and then eyes.
+pub spec fn Layout.lowest_face(self, print_height: Side) -> Face {
+  lowest_crown = max(print_height * ticks_per_nanometer - @top_margin.max, @eye_height.min)
+  chin = max(@chin_margin.min, lowest_crown - @head.max)
+  Face { chin, eyes: max(chin, @eye_height.min), crown: max(lowest_crown, chin + @head.min) }
+}
 
 // Says whether any face at all could be laid out like this. Ranges that aren't empty can still
 // rule each other out, since the head and the two margins add up to the print's height.
 pub fn Layout.is_possible(self, print_height: Side) -> Bool {
-  // The chin, the eyes and the crown are heights above the bottom edge.
-  claim every chin: Ticks, eyes: Ticks, crown: Ticks {
-    if chin <= eyes <= crown
-        and allows(@head, crown - chin)
-        and allows(@eye_height, eyes)
-        and allows(@top_margin, print_height * ticks_per_nanometer - crown)
-        and allows(@chin_margin, chin) {
-      result
-    }
+  claim every face: Face {
+    if @fits(face, print_height) { result }
   }
+
+  claim if result { @fits(@lowest_face(print_height), print_height) }
 
   top_edge = print_height * ticks_per_nanometer
   lowest_chin = @chin_margin.min

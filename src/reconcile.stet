@@ -1,5 +1,5 @@
 // Combines what the two sources require of one application, or finds where they contradict.
-import ./framing { Framing, Measure, PrintSize, Range }
+import ./framing { Face, Framing, Measure, PrintSize, Range }
 import ./terms { Background, Backgrounds, Limits, Terms }
 import ./units { ticks_per_nanometer }
 
@@ -39,9 +39,7 @@ spec fn is_within(range: Range, limits: Limits, print_height: Int) -> Bool {
 spec fn follows(needs: Needs, terms: Terms) -> Bool {
   print = needs.framing.print
   layout = needs.framing.layout
-  (if terms.size is some(size) {
-    size.width == :fixed(print.width) and size.height == :fixed(print.height)
-  })
+  allows_size(terms, print)
     and is_within(layout.head, terms.head, print.height)
     and is_within(layout.eye_height, terms.eye_height, print.height)
     and is_within(layout.top_margin, terms.top_margin, print.height)
@@ -50,6 +48,42 @@ spec fn follows(needs: Needs, terms: Terms) -> Bool {
     and (if terms.backgrounds is some(allowed) {
       needs.backgrounds is some(chosen) and every color in chosen { allowed.has(color) }
     })
+}
+
+// ## What it means for sources to contradict each other
+
+// `length` is in ticks.
+spec fn allows(limits: Limits, length: Int, print_height: Int) -> Bool {
+  0 <= length <= print_height * ticks_per_nanometer
+    and (if limits.min is some(:fixed(least)) { length >= least * ticks_per_nanometer })
+    and (if limits.max is some(:fixed(most)) { length <= most * ticks_per_nanometer })
+    and (if limits.min is some(:share(least)) { length >= least * print_height })
+    and (if limits.max is some(:share(most)) { length <= most * print_height })
+}
+
+spec fn allows_size(terms: Terms, print: PrintSize) -> Bool {
+  if terms.size is some(size) {
+    size.width == :fixed(print.width) and size.height == :fixed(print.height)
+  }
+}
+
+spec fn allows_face(terms: Terms, print: PrintSize, face: Face) -> Bool {
+  allows_size(terms, print)
+    and face.chin <= face.eyes <= face.crown
+    and allows(terms.head, face.crown - face.chin, print.height)
+    and allows(terms.eye_height, face.eyes, print.height)
+    and allows(terms.top_margin, print.height * ticks_per_nanometer - face.crown, print.height)
+    and allows(terms.chin_margin, face.chin, print.height)
+}
+
+spec fn share_a_background(a: Terms, b: Terms) -> Bool {
+  if a.backgrounds is some(ours) and b.backgrounds is some(theirs) {
+    any color in theirs { ours.has(color) }
+  }
+}
+
+spec fn both_allow(a: Terms, b: Terms, print: PrintSize, face: Face) -> Bool {
+  allows_face(a, print, face) and allows_face(b, print, face) and share_a_background(a, b)
 }
 
 // ## Combining them
@@ -79,6 +113,21 @@ fn reading_of(source: Source, own: Terms, other: Terms, print: PrintSize) -> Rea
     follows(reading.needs, other)
   }
 
+  claim every face: Face {
+    if allows_face(own, print, face) { result is not none }
+  }
+
+  claim every face: Face {
+    if both_allow(own, other, print, face) {
+      result is some(reading) and reading.overruled.is_empty()
+    }
+  }
+
+  claim if result is some(reading) and reading.overruled.is_empty() {
+    reading.needs.framing.print == print
+      and both_allow(own, other, print, reading.needs.framing.layout.lowest_face(print.height))
+  }
+
   layout = own.layout(print.height)
   if not layout.is_possible(print.height) { return none }
 
@@ -106,6 +155,23 @@ pub fn reconcile(general: Terms, center: Terms) -> Verdict {
   claim if result is :disputed(readings) {
     readings.size > 0 and every reading in readings {
       follows(reading.needs, if reading.source == :general { general } else { center })
+    }
+  }
+
+  // No contradiction is made up, and none is missed.
+  claim every print: PrintSize, face: Face {
+    if both_allow(general, center, print, face) { result is :agreed(_) | :no_size }
+  }
+
+  claim if result is :agreed(needs) {
+    any face: Face { both_allow(general, center, needs.framing.print, face) }
+  }
+
+  // Nor is an application turned away without cause.
+  claim (result is :no_size) == (general.size is none and center.size is none)
+  claim if result is :impossible(source) {
+    every print: PrintSize, face: Face {
+      not allows_face(if source == :general { general } else { center }, print, face)
     }
   }
 
