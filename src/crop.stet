@@ -33,7 +33,7 @@ pub spec fn is_centered(crop: Crop, photo: Photo) -> Bool {
 }
 
 // On paper, a distance is `pixels * print_height / crop_height` long.
-spec fn prints_within(pixels: Int, crop_height: Int, print_height: Int, range: Range) -> Bool {
+pub spec fn prints_within(pixels: Int, crop_height: Int, print_height: Int, range: Range) -> Bool {
   range.min * crop_height <= pixels * print_height * ticks_per_nanometer <= range.max * crop_height
 }
 

@@ -1,5 +1,9 @@
 // Combines what the two sources require of one application, or finds where they contradict.
+part proofs/reconcile
+
+import ./crop
 import ./framing { Face, Framing, Measure, PrintSize, Range }
+import ./prints { Print }
 import ./terms { Background, Backgrounds, Limits, Terms }
 import ./units { ticks_per_nanometer }
 
@@ -50,6 +54,13 @@ spec fn follows(needs: Needs, terms: Terms) -> Bool {
     })
 }
 
+pub spec fn Needs.are_met_by(self, print: Print) -> Bool {
+  print.size == @framing.print
+    and print.area.height > 0
+    and crop.meets(print.area, print.photo, @framing)
+    and (if @backgrounds is some(allowed) { allowed.has(print.background) })
+}
+
 // ## What it means for sources to contradict each other
 
 // `length` is in ticks.
@@ -86,6 +97,19 @@ spec fn both_allow(a: Terms, b: Terms, print: PrintSize, face: Face) -> Bool {
   allows_face(a, print, face) and allows_face(b, print, face) and share_a_background(a, b)
 }
 
+// What's left of a source's requirements when these are set aside.
+pub spec fn without(terms: Terms, overruled: [Topic]) -> Terms {
+  Terms {
+    size: if overruled.has(:size) { none } else { terms.size },
+    head: if overruled.has(:measure(:head)) { Limits {} } else { terms.head },
+    eye_height: if overruled.has(:measure(:eye_height)) { Limits {} } else { terms.eye_height },
+    top_margin: if overruled.has(:measure(:top_margin)) { Limits {} } else { terms.top_margin },
+    chin_margin: if overruled.has(:measure(:chin_margin)) { Limits {} } else { terms.chin_margin },
+    backgrounds: if overruled.has(:background) { none } else { terms.backgrounds },
+    min_dpi: terms.min_dpi,
+  }
+}
+
 // ## Combining them
 
 // Adds the other source's limits on one measure, unless no face could then meet the framing.
@@ -107,7 +131,11 @@ fn add_backgrounds(edit needs: Needs, other: Terms) -> Bool {
 
 // Returns none if `own` can't be met on a print of this size.
 fn reading_of(source: Source, own: Terms, other: Terms, print: PrintSize) -> Reading? {
-  require if own.size is some(size) { size.print_size() == print }
+  require (own.size else other.size)?.print_size() == print
+  claim if result is some(reading) {
+    adds_nothing(reading.needs, own, without(other, reading.overruled))
+  }
+
   claim if result is some(reading) { reading.source == source and follows(reading.needs, own) }
   claim if result is some(reading) and reading.overruled.is_empty() {
     follows(reading.needs, other)
@@ -158,6 +186,17 @@ pub fn reconcile(general: Terms, center: Terms) -> Verdict {
     }
   }
 
+  claim if result is :agreed(needs) { adds_nothing(needs, general, center) }
+  claim if result is :disputed(readings) {
+    every reading in readings {
+      if reading.source == :general {
+        adds_nothing(reading.needs, general, without(center, reading.overruled))
+      } else {
+        adds_nothing(reading.needs, center, without(general, reading.overruled))
+      }
+    }
+  }
+
   // No contradiction is made up, and none is missed.
   claim every print: PrintSize, face: Face {
     if both_allow(general, center, print, face) { result is :agreed(_) | :no_size }
@@ -187,4 +226,37 @@ pub fn reconcile(general: Terms, center: Terms) -> Verdict {
   if by_general is some(reading) { readings.push(reading) }
   if by_center is some(reading) { readings.push(reading) }
   :disputed(readings)
+}
+
+// Where the sources agree, their combined needs pass just the prints that obey them both. So a crop
+// is never accepted wrongly, and a photograph is never refused for a limit that neither has set.
+pub proof fn agreed_needs_are_exact(general: Terms, center: Terms, needs: Needs, print: Print) {
+  require reconcile(general, center) == :agreed(needs)
+  claim needs.are_met_by(print) == (print.obeys(general) and print.obeys(center))
+
+  if needs.are_met_by(print) {
+    met_needs_obey(print, needs, general)
+    met_needs_obey(print, needs, center)
+  }
+
+  if print.obeys(general) and print.obeys(center) {
+    obeying_meets_needs(print, needs, general, center)
+  }
+}
+
+// A side of a contradiction asks all that its own source does, and nothing more but what the other
+// asks and isn't in dispute.
+pub proof fn each_side_is_fair(general: Terms, center: Terms, reading: Reading, print: Print) {
+  require reconcile(general, center) is :disputed(readings) and readings.has(reading)
+
+  spec own = if reading.source == :general { general } else { center }
+  spec undisputed =
+    without(if reading.source == :general { center } else { general }, reading.overruled)
+  claim if reading.needs.are_met_by(print) { print.obeys(own) }
+  claim if print.obeys(own) and print.obeys(undisputed) { reading.needs.are_met_by(print) }
+
+  if reading.needs.are_met_by(print) { met_needs_obey(print, reading.needs, own) }
+  if print.obeys(own) and print.obeys(undisputed) {
+    obeying_meets_needs(print, reading.needs, own, undisputed)
+  }
 }
