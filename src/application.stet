@@ -39,6 +39,28 @@ pub data Assessment {
   outcome: Outcome,
 }
 
+// Says whether a statement is what the source's catalog requires of the application on that day.
+spec fn is_from(
+  statement: Statement,
+  source: Source,
+  found: Catalog,
+  name: RuleName,
+  day: Date,
+) -> Bool {
+  statement.source == source
+    and found.chain(name) returns chain
+    and statement.chain == chain
+    and statement.terms == rules.terms_on(chain.rules, day)
+}
+
+spec fn is_verdict(outcome: Outcome, verdict: reconcile.Verdict) -> Bool {
+  match verdict {
+    :agreed(needs) => outcome == :agreed(needs)
+    :disputed(readings) => outcome == :disputed(readings)
+    :no_size | :impossible(_) => outcome is :unanswered(_)
+  }
+}
+
 fn outcome_of(general: Statement, center: Statement) -> Outcome {
   if general.chain.rules.is_empty() and center.chain.rules.is_empty() {
     return :unanswered(["neither source lists it"])
@@ -58,6 +80,27 @@ pub fn Application.assess(
   general: Catalog,
   center: Catalog,
 ) -> Assessment {
+  claim result.application == self and result.day == (@day else default_day)
+
+  // An answer rests on both sources, and keeps what each says.
+  claim if result.outcome is not :unanswered(_) {
+    result.statements is [first, second]
+      and is_from(first, :general, general, @name, result.day)
+      and is_from(second, :center, center, @name, result.day)
+      and is_verdict(result.outcome, reconcile.reconcile(first.terms, second.terms))
+  }
+
+  // If both sources' rules could be had, only their verdict can leave it without an answer.
+  claim if general.chain(@name) returns ours and center.chain(@name) returns theirs {
+    is_verdict(
+      result.outcome,
+      reconcile.reconcile(
+        rules.terms_on(ours.rules, result.day),
+        rules.terms_on(theirs.rules, result.day),
+      ),
+    )
+  }
+
   day = @day else default_day
   var statements = List<Statement>(), failures = List<Text>()
   for source in Source.all {
@@ -81,6 +124,13 @@ pub fn Application.assess(
 }
 
 pub fn Assessment.orders(self) -> List<Order> {
+  claim if @outcome is :agreed(needs) { result is [order] and order.needs == needs }
+  claim if @outcome is :disputed(readings) {
+    result.map(order => order.needs) == readings.map(reading => reading.needs)
+  }
+
+  claim if @outcome is :unanswered(_) { result.is_empty() }
+
   note = catalog.dated_note(@statements.flat_map(statement => statement.chain.unchecked))
   match @outcome {
     :agreed(needs) => [Order { label: "{@application}{note}", needs }]

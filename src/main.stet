@@ -89,6 +89,11 @@ fn assess(options: Options, today: Date, general: Server, center: Server) -> Lis
   // Rules are saved under the day of their check, whatever day they're wanted for.
   claim before archive.Archive.save(_, _, saved) { saved.checked_on == today }
 
+  // No application is left out.
+  claim every asked in options.applications {
+    any assessment in result { assessment.application == asked }
+  }
+
   applications = Set.of(options.applications).keys()
   names = applications.map(application => application.name)
 

@@ -4,9 +4,10 @@ part proofs/plan
 import ./crop { Crop, Photo }
 import ./framing { Framing }
 import ./grouping
+import ./prints { Print }
 import ./reconcile { Needs }
 import ./retake { Flaw }
-import ./terms { Background }
+import ./terms { Background, Terms }
 
 pub data Sitting { photo: Photo, background: Background }
   where photo.width <= retake.max_side and photo.height <= retake.max_side
@@ -177,4 +178,59 @@ pub fn make(sitting: Sitting, orders: [Order]) -> Plan {
   }
 
   Plan { crops, retakes: group_refusals(sitting.background, refusals) }
+}
+
+// ## From the sources to the plan
+
+spec fn passes(print: Print, sitting: Sitting, general: Terms, center: Terms) -> Bool {
+  print.photo == sitting.photo
+    and print.background == sitting.background
+    and crop.is_inside(print.area, sitting.photo)
+    and crop.is_centered(print.area, sitting.photo)
+    and print.obeys(general)
+    and print.obeys(center)
+}
+
+// Whatever else is ordered, a crop that's planned for an application obeys both of its sources.
+pub proof fn planned_crop_passes(
+  sitting: Sitting,
+  orders: [Order],
+  order: Order,
+  general: Terms,
+  center: Terms,
+  shared: SharedCrop,
+) {
+  require reconcile.reconcile(general, center) == :agreed(order.needs)
+  require make(sitting, orders).crops.has(shared), shared.orders.has(order)
+
+  spec print = Print {
+    photo: sitting.photo,
+    background: sitting.background,
+    area: shared.crop,
+    size: order.needs.framing.print,
+  }
+
+  claim passes(print, sitting, general, center)
+
+  reconcile.agreed_needs_are_exact(general, center, order.needs, print)
+}
+
+// If any print from this photograph would obey both, the application gets a crop and no retake.
+pub proof fn usable_photograph_is_cropped(
+  sitting: Sitting,
+  orders: [Order],
+  order: Order,
+  general: Terms,
+  center: Terms,
+  print: Print,
+) {
+  require reconcile.reconcile(general, center) == :agreed(order.needs)
+  require orders.has(order), passes(print, sitting, general, center)
+  claim if make(sitting, orders) returns answer {
+    times_cropped(answer.crops, order) > 0 and times_refused(answer.retakes, order) == 0
+  }
+
+  reconcile.agreed_needs_are_exact(general, center, order.needs, print)
+  prove serves(print.area, sitting, order)
+  prove not is_hopeless(sitting, order)
 }
