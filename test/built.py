@@ -1,6 +1,6 @@
 #!/usr/bin/env python3
-"""Runs the built program, $PROGRAM, against real HTTP servers, and checks every crop that it prints
-with exact fractions. The rules are random, and the last runs are as large as a run gets."""
+"""Runs the built program, $PROGRAM, against real HTTP servers, and checks its crops and retakes
+against model.py. The rules are random, and the last runs are as large as a run gets."""
 import http.server
 import json
 import os
@@ -9,11 +9,14 @@ import re
 import subprocess
 import threading
 import time
-from fractions import Fraction
+from collections import Counter
 
-MM_PER_UNIT = {"mm": 1, "cm": 10, "in": Fraction(254, 10)}
+import model
+from model import Crop, Photo
+
 SIZES = [("35 mm", "4.5 cm"), ("2 in", "2 in"), ("5 cm", "5 cm"), ("33 mm", "48 mm")]
 documents = {}
+seen = Counter()  # How often each kind of case came up.
 
 
 class Handler(http.server.BaseHTTPRequestHandler):
@@ -32,11 +35,6 @@ class Server(http.server.ThreadingHTTPServer):
     request_queue_size = 64
 
 
-def millimeters(text, print_height=None):
-    number, unit = text.split()
-    return Fraction(number) * (print_height / 100 if unit == "%" else MM_PER_UNIT[unit])
-
-
 def publish(rng, name, sizes):
     """Publishes random rules that don't contradict each other, and returns them."""
     width, height = rng.choice(sizes)
@@ -52,29 +50,30 @@ def publish(rng, name, sizes):
     }
     documents[f"/general/{name}.json"] = {"requires": general}
     documents[f"/center/{name}.json"] = {"requires": center}
-    return general | center
+    return [general, center]
 
 
-def check_crop(photo, crop, rule):
-    photo_width, photo_height, crown, eyes, chin = photo
-    left, top, width, height = crop
-    paper = millimeters(rule["size"]["height"])
-    assert left + width <= photo_width and top + height <= photo_height
-    assert Fraction(width, height) == millimeters(rule["size"]["width"]) / paper
-    for measure, pixels in [
-        ("head", chin - crown),
-        ("eye_height", top + height - eyes),
-        ("top_margin", crown - top),
-        ("chin_margin", top + height - chin),
-    ]:
-        low, high = (millimeters(rule[measure][end], paper) for end in ("min", "max"))
-        assert low <= pixels * paper / height <= high, (measure, photo, crop, rule)
+def check_crop(photo, crop, sources, is_alone):
+    paper = model.paper_of(sources[0])
+    assert model.is_good(photo, crop, paper, sources), (photo, crop, sources)
+    seen["crop"] += 1
+
+    # This also shows that the model's search finds crops, which the check of a retake relies on.
+    if is_alone:
+        heights = list(model.heights_with_a_crop(photo, paper, sources))
+        assert crop.height == heights[len(heights) // 2], (photo, crop, sources)
+        seen["crop of its own"] += 1
+
+
+def check_retake(photo, sources):
+    assert not any(model.heights_with_a_crop(photo, model.paper_of(sources[0]), sources))
+    seen["retake"] += 1
 
 
 def run(photo, rules):
     """Checks the answer, and returns it."""
-    width, height, crown, eyes, chin = photo
-    arguments = f"--size {width} {height} --eyes {width // 2} {eyes} --crown {crown} --chin {chin}"
+    width, height, center, crown, eyes, chin = photo
+    arguments = f"--size {width} {height} --eyes {center} {eyes} --crown {crown} --chin {chin}"
     done = subprocess.run(
         [os.environ["PROGRAM"], *arguments.split(), "--background", "white", *rules],
         env=os.environ | settings, capture_output=True, text=True, timeout=60,
@@ -83,12 +82,14 @@ def run(photo, rules):
     cropped, refused = [], []
     for section in done.stdout.split("\n\n"):
         if found := re.match(r"Crop \d+: left (\d+), top (\d+), (\d+) x (\d+) px", section):
-            for names in re.findall(r"Prints of .* mm: (.*)", section):
-                for name in re.findall(r"visa-\d+", names):
-                    check_crop(photo, [int(number) for number in found.groups()], rules[name])
-                    cropped.append(name)
+            names = re.findall(r"visa-\d+", section)
+            for name in names:
+                check_crop(photo, Crop(*map(int, found.groups())), rules[name], len(names) == 1)
+            cropped += names
         elif section.startswith("Retake"):
-            refused += re.findall(r"visa-\d+", section)
+            for name in re.findall(r"visa-\d+", section):
+                check_retake(photo, rules[name])
+                refused.append(name)
 
     assert sorted(cropped + refused) == sorted(rules), done.stdout
     assert done.returncode == (1 if refused else 0), done.stdout
@@ -111,13 +112,16 @@ rng = random.Random(1)
 
 crops = 0
 for _ in range(30):
+    center = rng.randrange(600, 3400)
     crown, head = rng.randrange(50, 1500), rng.randrange(200, 2500)
-    photo = (4000, 6000, crown, crown + head * rng.randrange(40, 55) // 100, crown + head)
+    eyes = crown + head * rng.randrange(40, 55) // 100
+    photo = Photo(4000, 6000, center, crown, eyes, crown + head)
     crops += run(photo, random_rules(6, SIZES)).count("Crop ")
 assert crops > 30, crops
+assert seen["retake"] >= 10 and seen["crop of its own"] >= 10, seen
 
-portrait = (4000, 6000, 1500, 2300, 3200)
-largest = (1_000_000, 1_000_000, 250_000, 390_000, 550_000)
+portrait = Photo(4000, 6000, 2000, 1500, 2300, 3200)
+largest = Photo(1_000_000, 1_000_000, 500_000, 250_000, 390_000, 550_000)
 for photo, count in [(portrait, 200), (largest, 10), (largest, 20)]:
     rules = random_rules(count, SIZES[1:3])
     started = time.monotonic()
