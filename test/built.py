@@ -1,6 +1,6 @@
 #!/usr/bin/env python3
-"""Runs the built program, $PROGRAM, against real HTTP servers, and checks its crops and retakes
-against model.py. The rules are random, and the last runs are as large as a run gets."""
+"""Runs the built program, $PROGRAM, against real HTTP servers, and checks its crops, retakes and
+contradictions against model.py. The rules are random, and the last runs are the largest."""
 import http.server
 import json
 import os
@@ -10,11 +10,14 @@ import subprocess
 import threading
 import time
 from collections import Counter
+from fractions import Fraction
 
 import model
 from model import Crop, Photo
 
 SIZES = [("35 mm", "4.5 cm"), ("2 in", "2 in"), ("5 cm", "5 cm"), ("33 mm", "48 mm")]
+COLORS = ["white", "White", "light grey", "Light-Gray", "blue"]
+DAYS = ["2027-01-31", "2027-02-01", "2027-02-02", "2027-12-31"]
 documents = {}
 seen = Counter()  # How often each kind of case came up.
 
@@ -36,7 +39,7 @@ class Server(http.server.ThreadingHTTPServer):
 
 
 def publish(rng, name, sizes):
-    """Publishes random rules that don't contradict each other, and returns them."""
+    """Publishes random rules that don't contradict each other."""
     width, height = rng.choice(sizes)
     head = rng.randrange(50, 72)
     general = {
@@ -50,54 +53,160 @@ def publish(rng, name, sizes):
     }
     documents[f"/general/{name}.json"] = {"requires": general}
     documents[f"/center/{name}.json"] = {"requires": center}
-    return [general, center]
-
-
-def check_crop(photo, crop, sources, is_alone):
-    paper = model.paper_of(sources[0])
-    assert model.is_good(photo, crop, paper, sources), (photo, crop, sources)
-    seen["crop"] += 1
-
-    # This also shows that the model's search finds crops, which the check of a retake relies on.
-    if is_alone:
-        heights = list(model.heights_with_a_crop(photo, paper, sources))
-        assert crop.height == heights[len(heights) // 2], (photo, crop, sources)
-        seen["crop of its own"] += 1
-
-
-def check_retake(photo, sources):
-    assert not any(model.heights_with_a_crop(photo, model.paper_of(sources[0]), sources))
-    seen["retake"] += 1
-
-
-def run(photo, rules):
-    """Checks the answer, and returns it."""
-    width, height, center, crown, eyes, chin = photo
-    arguments = f"--size {width} {height} --eyes {center} {eyes} --crown {crown} --chin {chin}"
-    done = subprocess.run(
-        [os.environ["PROGRAM"], *arguments.split(), "--background", "white", *rules],
-        env=os.environ | settings, capture_output=True, text=True, timeout=60,
-    )
-    assert done.stderr == "", done.stderr
-    cropped, refused = [], []
-    for section in done.stdout.split("\n\n"):
-        if found := re.match(r"Crop \d+: left (\d+), top (\d+), (\d+) x (\d+) px", section):
-            names = re.findall(r"visa-\d+", section)
-            for name in names:
-                check_crop(photo, Crop(*map(int, found.groups())), rules[name], len(names) == 1)
-            cropped += names
-        elif section.startswith("Retake"):
-            for name in re.findall(r"visa-\d+", section):
-                check_retake(photo, rules[name])
-                refused.append(name)
-
-    assert sorted(cropped + refused) == sorted(rules), done.stdout
-    assert done.returncode == (1 if refused else 0), done.stdout
-    return done.stdout
 
 
 def random_rules(count, sizes):
-    return {f"visa-{n}": publish(rng, f"visa-{n}", sizes) for n in range(count)}
+    names = [f"visa-{n}" for n in range(count)]
+    for name in names:
+        publish(rng, name, sizes)
+    return names
+
+
+def tangled_terms(chance):
+    """Draws each field with this chance. There are few values, so limits often just touch."""
+    def limits(lows, highs):
+        ends = {"min": rng.choice(lows), "max": rng.choice(highs)}
+        return {end: ends[end] for end in rng.choice([["min"], ["max"], ["min", "max"]])}
+
+    width, height = rng.choice(SIZES[:1] * 5 + SIZES + [("1 3/8 in", "1 3/8 in")] * 2)
+    fields = {
+        "size": {"width": width, "height": height},
+        "head": limits(["1 in", "29 mm", "70.25 %", "3.2 cm"], ["29 mm", "70.25 %", "1 3/8 in"]),
+        "eye_height": limits(["45 %", "23 mm", "1 1/8 in"], ["23 mm", "70 %", "3.45 cm"]),
+        "top_margin": limits(["1/16 in", "3 mm", "15 %"], ["3 mm", "6 mm", "25 %"]),
+        "chin_margin": limits(["2 mm", "10 %", "1 cm"], ["1/4 in", "1 cm", "40 %"]),
+        "backgrounds": rng.sample(COLORS, rng.randrange(1, 4)),
+        "min_dpi": rng.choice([300, 600, 1200]),
+    }
+    return {field: value for field, value in fields.items() if rng.random() < chance}
+
+
+def tangled_rules():
+    """Publishes rules with inheritance, exceptions and contradictions. Returns applications."""
+    documents.clear()
+    names = [f"visa-{n}" for n in range(6)]
+    for source in model.TITLES:
+        for at, name in enumerate(names):
+            rule = {"requires": tangled_terms(0.2), "exceptions": []}
+            if rng.random() < 0.5:
+                rule["requires"].setdefault("size", {"width": "35 mm", "height": "45 mm"})
+            if at > 0 and rng.random() < 0.6:
+                rule["inherits"] = rng.choice(names if rng.random() < 0.1 else names[:at])
+            for _ in range(rng.randrange(4)):
+                dates = zip(["from", "until"], sorted(rng.choices(DAYS, k=2)))
+                exception = {end: day for end, day in dates if rng.random() < 0.7}
+                rule["exceptions"].append(exception | {"requires": tangled_terms(0.12)})
+            if rng.random() < 0.95:
+                documents[f"/{source}/{name}.json"] = rule
+    return [name + rng.choice(["", "", "@" + rng.choice(DAYS)]) for name in names]
+
+
+def random_photo():
+    center = rng.randrange(600, 3400)
+    crown, head = rng.randrange(50, 1500), rng.randrange(200, 2500)
+    eyes = crown + head * rng.randrange(40, 55) // 100
+    return Photo(4000, 6000, center, crown, eyes, crown + head)
+
+
+def check_crop(photo, background, section, orders):
+    """Checks one crop, and returns the labels of the orders that it's for."""
+    heading, *lines = section.splitlines()
+    numbers = re.fullmatch(r"Crop \d+: left (\d+), top (\d+), (\d+) x (\d+) px", heading).groups()
+    crop, placed = Crop(*map(int, numbers)), []
+    for prints, measured in zip(lines[::2], lines[1::2]):
+        width, height, labels = re.fullmatch(r" *Prints of (.*) x (.*) mm: (.*)", prints).groups()
+        paper = (Fraction(width), Fraction(height))
+        *lengths, dpi = map(Fraction, re.findall(r"[\d.]+", measured))
+        assert dpi == crop.height * model.MM_PER_UNIT["in"] // paper[1]
+        for shown, exact in zip(lengths, model.printed_lengths(photo, crop, paper).values()):
+            assert abs(shown - exact) <= Fraction(1, 200)
+        for label in labels.split(", "):
+            order = orders[label]
+            assert paper == order.paper and model.accepts(order.sources, background), label
+            assert model.is_good(photo, crop, *order), label
+            placed.append(label)
+
+    # This also shows that the model's search finds crops, which the check of a retake relies on.
+    if len(placed) == 1:
+        heights = list(model.heights_with_a_crop(photo, *orders[placed[0]]))
+        assert crop.height == heights[len(heights) // 2], placed
+    seen["crop of its own" if len(placed) == 1 else "shared crop"] += 1
+    return placed
+
+
+def check_retake(photo, background, section, orders):
+    """Checks that a retake is needed for the reasons that it gives, and returns its labels."""
+    heading, *lines = section.splitlines()
+    different = re.fullmatch("Retake against a different background, (.*):", heading)
+    placed = []
+    for line in lines:
+        label, reasons = line.strip().split(": ")
+        order = orders[label]
+        is_wrong_color = not model.accepts(order.sources, background)
+        has_no_crop = not any(model.heights_with_a_crop(photo, *order))
+        assert reasons.startswith("the background must be") == is_wrong_color, label
+        assert len(reasons.split("; ")) == is_wrong_color + has_no_crop, label
+        assert model.accepts(order.sources, different[1] if different else background), label
+        seen.update(["retake for the background"] * is_wrong_color + ["retake"] * has_no_crop)
+        seen["retake for the resolution"] += "too few pixels" in reasons
+        placed.append(label)
+    return placed
+
+
+def check_contradiction(section, disputed):
+    found = re.search(r"CONTRADICTION on (.*)\. Ask", section)
+    titles = {field.replace("_", " ").removesuffix("s") for field in disputed}
+    assert set(found[1].split(", ") if found else []) == titles, section
+    if found:
+        assert all(f"\n  {title}: " in section for title in model.TITLES.values()), section
+    seen.update(f"contradiction on {title}" for title in titles)
+    seen["inheritance"] += "inherits from" in section
+    seen["exception"] += "exception in" in section
+
+
+def check(photo, background, day, applications, done):
+    orders, disputes, unanswered = {}, {}, []
+    for application in applications:
+        name, _, own_day = application.partition("@")
+        terms = [model.terms_on(documents, source, name, own_day or day) for source in model.TITLES]
+        found, disputes[name] = model.orders_for(application, *terms)
+        orders |= found
+        unanswered += [application] * (not found)
+
+    cropped, refused, turned_away, shown = [], [], [], []
+    for section in re.sub(r" \(rules saved on \S+\)", "", done.stdout).split("\n\n"):
+        if section.startswith("Crop"):
+            cropped += check_crop(photo, background, section, orders)
+        elif section.startswith("Retake"):
+            refused += check_retake(photo, background, section, orders)
+        elif found := re.match("No answer for (.*):", section):
+            turned_away.append(found[1])
+        else:
+            shown.append(re.match(r"Rules for (\S+) on", section)[1])
+            check_contradiction(section, disputes[shown[-1]])
+
+    assert sorted(cropped + refused) == sorted(orders) and turned_away == unanswered
+    assert all(name in shown for name, disputed in disputes.items() if disputed)
+    assert done.returncode == (3 if unanswered else 1 if refused or any(disputes.values()) else 0)
+    seen["no answer"] += len(unanswered)
+
+
+def run(photo, applications, background="white", day=DAYS[0]):
+    """Checks the answer, and returns it."""
+    width, height, center, crown, eyes, chin = photo
+    arguments = f"--size {width} {height} --eyes {center} {eyes} --crown {crown} --chin {chin}"
+    command = [*arguments.split(), "--background", background, "--on", day, *applications]
+    done = subprocess.run(
+        [os.environ["PROGRAM"], *command],
+        env=os.environ | settings, capture_output=True, text=True, timeout=60,
+    )
+    assert done.stderr == "", done.stderr
+    try:
+        check(photo, background, day, applications, done)
+    except Exception:
+        print(*command, f"\nexited with {done.returncode}:\n{done.stdout}")
+        raise
+    return done.stdout
 
 
 server = Server(("127.0.0.1", int(os.environ["PORT"])), Handler)
@@ -110,15 +219,15 @@ settings = {
 }
 rng = random.Random(1)
 
-crops = 0
-for _ in range(30):
-    center = rng.randrange(600, 3400)
-    crown, head = rng.randrange(50, 1500), rng.randrange(200, 2500)
-    eyes = crown + head * rng.randrange(40, 55) // 100
-    photo = Photo(4000, 6000, center, crown, eyes, crown + head)
-    crops += run(photo, random_rules(6, SIZES)).count("Crop ")
+crops = sum(run(random_photo(), random_rules(6, SIZES)).count("Crop ") for _ in range(30))
 assert crops > 30, crops
 assert seen["retake"] >= 10 and seen["crop of its own"] >= 10, seen
+
+seen.clear()
+for _ in range(200):
+    run(random_photo(), tangled_rules(), rng.choice(COLORS), rng.choice(DAYS))
+print(dict(seen))
+assert len(seen) == 14 and min(seen.values()) >= 5, seen
 
 portrait = Photo(4000, 6000, 2000, 1500, 2300, 3200)
 largest = Photo(1_000_000, 1_000_000, 500_000, 250_000, 390_000, 550_000)

@@ -3,12 +3,55 @@
 A source's terms are a dict, as in a rule's "requires". Lengths are in millimeters."""
 from collections import namedtuple
 from fractions import Fraction
+from itertools import product
+from math import ceil
 
 Photo = namedtuple("Photo", "width height center crown eyes chin")
 Crop = namedtuple("Crop", "left top width height")
 
+# Prints on this paper that meet all of these terms.
+Order = namedtuple("Order", "paper sources")
+
 MM_PER_UNIT = {"mm": 1, "cm": 10, "in": Fraction(254, 10)}
 MEASURES = ["head", "eye_height", "top_margin", "chin_margin"]
+TITLES = {"general": "general rules", "center": "application center"}
+
+
+# ## One source
+
+
+def color(name):
+    return " ".join(name.lower().replace("gray", "grey").replace("-", " ").split())
+
+
+def terms_on(documents, source, name, day):
+    """Returns what a source requires on a day, or None if its inheritance is broken."""
+    chain = []
+    while name:
+        rule = documents.get(f"/{source}/{name}.json")
+        if rule is None or any(rule is heir for heir in chain):
+            return None if chain else {}
+        chain.append(rule)
+        name = rule.get("inherits")
+
+    strongest_first = []
+    for rule in chain:
+        exceptions = [
+            (exception.get("from", ""), at, exception["requires"])
+            for at, exception in enumerate(rule.get("exceptions", []))
+            if exception.get("from", day) <= day <= exception.get("until", day)
+        ]
+        strongest_first += [requires for _, _, requires in sorted(exceptions, reverse=True)]
+        strongest_first.append(rule.get("requires", {}))
+
+    terms = {}
+    for requires in strongest_first:
+        for field, value in requires.items():
+            if field in MEASURES:
+                terms[field] = value | terms.get(field, {})
+            else:
+                terms.setdefault(field, value)
+    return terms
 
 
 def millimeters(text, print_height=None):
@@ -31,6 +74,87 @@ def limits(sources, measure, paper):
     return max([0, *stated("min")]), min([paper[1], *stated("max")])
 
 
+# ## Two sources
+
+
+def accepts(sources, background):
+    return all(
+        color(background) in map(color, terms["backgrounds"])
+        for terms in sources if "backgrounds" in terms
+    )
+
+
+def is_possible(paper, sources):
+    """Says whether some print could meet all of the sources."""
+    stated = [name for terms in sources for name in terms.get("backgrounds", [])]
+    if stated and not any(accepts(sources, name) for name in stated):
+        return False
+
+    # Each limit bounds how far one point is above another. They can all be met unless a point
+    # would have to be below itself.
+    points = ["bottom", "chin", "eyes", "crown", "top"]
+    most = {(a, b): paper[1] for a in points for b in points}
+    for lower, upper, (low, high) in [
+        ("bottom", "top", (paper[1], paper[1])),
+        ("chin", "eyes", (0, paper[1])),
+        ("eyes", "crown", (0, paper[1])),
+        ("chin", "crown", limits(sources, "head", paper)),
+        ("bottom", "eyes", limits(sources, "eye_height", paper)),
+        ("crown", "top", limits(sources, "top_margin", paper)),
+        ("bottom", "chin", limits(sources, "chin_margin", paper)),
+    ]:
+        most[lower, upper], most[upper, lower] = high, -low
+    for via, a, b in product(points, repeat=3):
+        most[a, b] = min(most[a, b], most[a, via] + most[via, b])
+    return all(most[point, point] >= 0 for point in points)
+
+
+def side_of(own, other):
+    """Returns one source's order, with all that it can keep of the other, and what it can't."""
+    paper = paper_of(own) or paper_of(other)
+    if not is_possible(paper, [own]):
+        return None, []
+
+    is_other_paper = paper_of(other) not in (None, paper)
+    sources, overruled = [own, {"min_dpi": other.get("min_dpi", 0)}], ["size"] * is_other_paper
+    for field in ([] if is_other_paper and "head" in own else MEASURES) + ["backgrounds"]:
+        if field in other and is_possible(paper, [*sources, {field: other[field]}]):
+            sources.append({field: other[field]})
+        elif field in other:
+            overruled.append(field)
+    return Order(paper, sources), overruled
+
+
+def orders_for(name, general, center):
+    """Returns an application's orders by their labels, and the fields that are in dispute."""
+    if general is None or center is None:
+        return {}, set()
+
+    papers = {paper_of(general), paper_of(center)} - {None}
+    if not papers or any(
+        "size" in terms and not is_possible(paper_of(terms), [terms]) for terms in (general, center)
+    ):
+        return {}, set()
+
+    if len(papers) == 1 and is_possible(*papers, [general, center]):
+        return {name: Order(*papers, [general, center])}, set()
+
+    orders, disputed = {}, set()
+    for source, own, other in [("general", general, center), ("center", center, general)]:
+        order, overruled = side_of(own, other)
+        disputed.update(overruled)
+        if order:
+            orders[f"{name} (by the {TITLES[source]})"] = order
+    return orders, disputed
+
+
+# ## Crops
+
+
+def least_height(paper, sources):
+    return max(terms.get("min_dpi", 0) for terms in sources) * paper[1] / MM_PER_UNIT["in"]
+
+
 def printed_lengths(photo, crop, paper):
     bottom = crop.top + crop.height
     pixels = [
@@ -47,6 +171,7 @@ def is_good(photo, crop, paper, sources):
         and 0 <= crop.top <= photo.height - crop.height
         and abs(crop.left + Fraction(crop.width, 2) - photo.center) <= Fraction(1, 2)
         and Fraction(crop.width, crop.height) == paper[0] / paper[1]
+        and crop.height >= least_height(paper, sources)
         and all(low <= lengths[measure] <= high for measure, (low, high) in ranges.items())
     )
 
@@ -65,7 +190,8 @@ def heights_with_a_crop(photo, paper, sources):
         return least, high.numerator * height // high.denominator
 
     room = 2 * min(photo.center, photo.width - photo.center) + 1
-    for scale in range(1, photo.height // shape.denominator + 1):
+    first_scale = max(1, ceil(least_height(paper, sources) / shape.denominator))
+    for scale in range(first_scale, photo.height // shape.denominator + 1):
         width, height = scale * shape.numerator, scale * shape.denominator
         if width > min(room, photo.width):
             break
