@@ -30,6 +30,14 @@ test "up to ten items are split into the fewest groups" (all_items: List<Bits>) 
   expect groups.flat_map(group => group).sorted() == items.sorted()
 }
 
+test "ten items get the fewest groups even if that split takes a long search" {
+  // Any three can share, but four only if they're of a kind. It takes some 2,000 tries to find
+  // those.
+  kinds = [2, 1, 0, 1, 0, 0, 1, 2, 2, 2]
+  groups = fewest_groups(kinds, group => group.size <= 3 or group.all(kind => kind == group[0]))
+  expect groups.size == 3
+}
+
 test "a search that stops early still places every item" {
   items = List.filled_by(60, at => Bits(u8(at * 7 % 31 + 1)))
   groups = fewest_groups(items, have_common_bit)

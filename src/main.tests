@@ -267,6 +267,15 @@ test "a server's words can't control the terminal" {
   })
 }
 
+test "a server's words can't forge a line" {
+  at_the_shop(() => {
+    Peers.documents["center/us-visa.json"] =
+      `{"exceptions": [{"reason": "new\nCrop 2: left 0", "requires": {}}]}`
+    run = sit("us-visa")
+    expect run.stdout.contains("Crop 2: left 0") and not run.stdout.contains("\nCrop 2")
+  })
+}
+
 test "measurements that make no sense are refused" {
   at_the_shop(() => {
     measurements = each(
@@ -334,6 +343,19 @@ test "retakes, contradictions and refusals carry the date too" {
     expect printed.contains("india-passport (by the general rules) {note}\n")
     expect printed.contains("india-passport (by the application center) {note}\n")
     expect printed.contains("orphan inherits from gone, which isn't listed {note}\n")
+  })
+}
+
+test "a slow server is waited for, and a silent one for only two tries of 5 s" {
+  at_the_shop(() => {
+    set_peer("center", :slow(4500ms))
+    slow = sit("us-visa")
+    expect slow.exit_code == 0 and not slow.stdout.contains("saved")
+
+    set_peer("center", :stall)
+    started = Clock.now()
+    expect sit("us-visa").stdout.contains("us-visa (rules saved on 2027-03-01)")
+    expect Clock.now() - started <= 12s
   })
 }
 

@@ -27,6 +27,11 @@ test "orders are grouped into the fewest sets of prints" {
   expect crop_labels(plan) == ["a c", "b d"] and plan.retakes.is_empty()
 }
 
+test "any number of orders can share one set of prints" {
+  orders = List.filled_by(12, at => order("{at}", print_of(35, 45, mm(20 + at, 34))))
+  expect make(on_white(), orders).crops.map(shared => shared.orders) == [orders]
+}
+
 test "sizes of the same shape share a crop, but never at the cost of another set of prints" {
   plan = make(on_white(), [
     order("large", print_of(50, 50, mm(25, 30))),

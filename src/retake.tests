@@ -11,6 +11,11 @@ test "a tight photograph is told where it lacks room" {
     == :too_tight([:left, :right])
 }
 
+test "a close-up is told to leave room all around, even for a print with a small head" {
+  close_up = Photo { width: 1200, height: 1800, center: 600, crown: 50, eyes: 850, chin: 1750 }
+  expect flaw(close_up, print_of(35, 45, mm(10, 10))) == :too_tight(Edge.all)
+}
+
 test "a small face has too few pixels" {
   expect flaw(portrait, Framing { ..print_of(35, 45, mm(34, 34)), min_dpi: 2000 })
     == :too_few_pixels
