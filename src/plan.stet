@@ -231,6 +231,5 @@ pub proof fn usable_photograph_is_cropped(
   }
 
   reconcile.agreed_needs_are_exact(general, center, order.needs, print)
-  prove serves(print.area, sitting, order)
   prove not is_hopeless(sitting, order)
 }

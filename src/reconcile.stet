@@ -234,6 +234,7 @@ pub proof fn agreed_needs_are_exact(general: Terms, center: Terms, needs: Needs,
   require reconcile(general, center) == :agreed(needs)
   claim needs.are_met_by(print) == (print.obeys(general) and print.obeys(center))
 
+  // The same lemma serves for each source.
   if needs.are_met_by(print) {
     met_needs_obey(print, needs, general)
     met_needs_obey(print, needs, center)

@@ -12,7 +12,6 @@ proof fn groups_keep_counts(groups: [List<Order>], orders: [Order]) {
   require is_permutation(groups.flat_map(group => group), orders)
   claim every order: Order { times_in(groups, order) == orders.count_of(order) } by {
     count_in_groups(groups, order)
-    permutation_count_of(groups.flat_map(group => group), orders, order)
   }
 }
 
@@ -39,7 +38,6 @@ proof fn merging_keeps_counts(merged: [List<List<Order>>], print_sets: [List<Ord
     times_in(merged.map(sets => sets.flat_map(set => set)), order) == times_in(print_sets, order)
   } by {
     count_in_merged(merged, order)
-    permutation_sum(merged.flat_map(sets => sets), print_sets, group => group.count_of(order))
   }
 }
 
@@ -55,10 +53,5 @@ proof fn groups_keep_refusals(groups: [List<Refusal>], refusals: [Refusal]) {
       == refusals.count(refusal => refusal.order == order)
   } by {
     count_refusals(groups, order)
-    permutation_sum(
-      groups.flat_map(group => group),
-      refusals,
-      refusal => if refusal.order == order { 1 } else { 0 },
-    )
   }
 }

@@ -41,7 +41,7 @@ spec fn adds_nothing(needs: Needs, a: Terms, b: Terms) -> Bool {
     }
 }
 
-// These say for one measure what the lemmas below them say for a whole print.
+// This lemma and the next two say for one measure what the last two say for a whole print.
 proof fn within_range(print: Print, pixels: Int, range: Range, limits: Limits) {
   require is_within(range, limits, print.size.height), print.area.height > 0
   claim if 0 <= pixels <= print.area.height
@@ -62,6 +62,7 @@ proof fn within_limits(print: Print, pixels: Int, range: Range, a: Limits, b: Li
   require print.keeps_within(pixels, a), print.keeps_within(pixels, b)
   claim crop.prints_within(pixels, print.area.height, print.size.height, range)
 
+  // Each end of the range comes from one source or the other.
   within_ends(print, pixels, a)
   within_ends(print, pixels, b)
 }
