@@ -97,6 +97,11 @@ spec fn both_allow(a: Terms, b: Terms, print: PrintSize, face: Face) -> Bool {
   allows_face(a, print, face) and allows_face(b, print, face) and share_a_background(a, b)
 }
 
+// A source that gives no size has to be met on the other's.
+spec fn allows_side(own: Terms, other: Terms, print: PrintSize, face: Face) -> Bool {
+  allows_face(own, print, face) and (if own.size is none { allows_size(other, print) })
+}
+
 // What's left of a source's requirements when these are set aside.
 pub spec fn without(terms: Terms, overruled: [Topic]) -> Terms {
   Terms {
@@ -206,7 +211,20 @@ pub fn reconcile(general: Terms, center: Terms) -> Verdict {
     any face: Face { both_allow(general, center, needs.framing.print, face) }
   }
 
-  // Nor is an application turned away without cause.
+  // A contradiction has a side for each source that some face could meet.
+  claim every source: Source, print: PrintSize, face: Face {
+    if result is :disputed(readings)
+        and allows_side(
+          if source == :general { general } else { center },
+          if source == :general { center } else { general },
+          print,
+          face,
+        ) {
+      any reading in readings { reading.source == source }
+    }
+  }
+
+  // No application is turned away without cause.
   claim (result is :no_size) == (general.size is none and center.size is none)
   claim if result is :impossible(source) {
     every print: PrintSize, face: Face {
