@@ -64,10 +64,30 @@ Each answers `GET /NAME.json` below its URL, or 404 if it doesn't list that name
 `head` is from chin to crown, `top_margin` is above the crown, and `eye_height` and `chin_margin` are from the bottom edge. A percentage is of the print's height. `inherits` names a rule on the same server.
 
 ## What's proved, and what's tested
-These are proved, for every photograph and every set of requirements:
-- Each crop in the plan is in whole pixels, lies inside the photograph and has exactly the shape of its prints. It meets the head size, eye height, margins, resolution and background in the combined requirements of every application that it's planned for.
-- A retake is planned only if the background is wrong, or no centered, whole-pixel crop would meet the combined requirements.
-- Where the sources are found to agree, the combined requirements are at least as strict as each source's. Each side of a contradiction is at least as strict as its own source.
-- Looking up a rule gives it as current only if it has just been fetched.
+The proofs begin at each source's requirements for the day, with its limits in the lengths and percentages that it states. They end at the plan, before it's put into words. They hold for every photograph and all requirements, in every run that doesn't crash.
 
-These are only tested: reading units, inheritance and exceptions; passing each application's rules, and the dates of saved ones, from one stage to the next; that combined requirements are no stricter than they need be; that no application is left out, and the groups are the fewest; the reasons for a retake; and all of the printed text, including both sides of a contradiction and the dates of saved rules. Saving is tested against failing servers and disks, kills, and two runs at once. test/built.py checks the built program's printed crops with exact fractions.
+**Crops and retakes**
+- Each crop is in whole pixels, lies inside the photograph, is centered on the eyes and has exactly the shape of its prints.
+- Where an application's sources agree, its crop meets the size, head size, eye height, margins, resolution and background of both. If any centered, whole-pixel crop would do that, the application gets a crop and no retake.
+- Every application is either found to have no answer or makes an order for prints, with one for each side of a contradiction. Every order that's given to the planner is in the plan once, as a crop or as a retake.
+- A retake's background suits all of its applications.
+
+**Contradictions**
+- If a size is given, the sources are found to agree exactly when some size, background and position of a face would meet both.
+- A contradiction has a side for each source that some face could meet. A side's crop meets all that its own source requires. It gets a retake only if no crop would meet that together with what the other requires and isn't in dispute. That a side keeps as much of the other as it can is only tested, and so is which topics are named.
+- An answer always rests on both sources. If both sources' rules could be had, there's no answer only if neither gives a size, or no face could meet one of them.
+
+**Saved rules**
+- Looking up a rule gives it as current only if it has just been fetched. Only what was just fetched is saved, under the day that the run takes for today and never the day of handing in.
+- A saved rule that's used keeps the date that it was loaded with, and an application's chain of rules has the date of each saved rule in it. Reading the clock, the saved files and printing those dates are only tested.
+
+**Checked on every run:** the search proposes groups, and each group's crop or background is then worked out afresh. If it had none, the program would crash and print no answer.
+
+**Only tested:**
+- the requests and the meaning of each status, reading rules and units, inheritance and exceptions
+- collecting the orders for the planner, and that the groups are the fewest
+- the reasons for a retake, and the exit code
+- all of the printed text. What a source requires has to read back from its line in the report
+- saving, against failing servers and disks, kills, and two runs at once
+
+test/built.py runs the built program on random rules with inheritance, exceptions, backgrounds, resolutions and contradictions. It checks the printed crops, that each retake was needed, the topics of each contradiction and the exit code against test/model.py, a plain version in exact fractions.
