@@ -346,6 +346,18 @@ test "retakes, contradictions and refusals carry the date too" {
   })
 }
 
+test "an application that saved rules turn away is marked with their date" {
+  at_the_shop(() => {
+    _ = sit("mars-visa")
+    wait(24h)
+    Peers.documents["center/mars-visa.json"] = Peers.documents["general/us-visa.json"]
+    set_peer("center", :drop)
+    expect sit("mars-visa").stdout.starts_with(
+      "No answer for mars-visa (rules saved on 2027-03-01):\n  neither source lists it\n"
+    )
+  })
+}
+
 test "a slow server is waited for, and a silent one for only two tries of 5 s" {
   at_the_shop(() => {
     set_peer("center", :slow(4500ms))
