@@ -18,14 +18,17 @@ from model import Crop, Photo
 SIZES = [("35 mm", "4.5 cm"), ("2 in", "2 in"), ("5 cm", "5 cm"), ("33 mm", "48 mm")]
 COLORS = ["white", "White", "light grey", "Light-Gray", "blue"]
 DAYS = ["2027-01-31", "2027-02-01", "2027-02-02", "2027-12-31"]
+SAVED_MARK = r" \(rules saved on \S+\)"
 documents = {}
+failing = set()  # The sources that are having an outage.
 seen = Counter()  # How often each kind of case came up.
 
 
 class Handler(http.server.BaseHTTPRequestHandler):
     def do_GET(self):
         body = json.dumps(documents.get(self.path, {})).encode()
-        self.send_response(200 if self.path in documents else 404)
+        is_failing = self.path.split("/")[1] in failing
+        self.send_response(403 if is_failing else 200 if self.path in documents else 404)
         self.send_header("content-length", str(len(body)))
         self.end_headers()
         self.wfile.write(body)
@@ -174,7 +177,7 @@ def check(photo, background, day, applications, done):
         unanswered += [application] * (not found)
 
     cropped, refused, turned_away, shown = [], [], [], []
-    for section in re.sub(r" \(rules saved on \S+\)", "", done.stdout).split("\n\n"):
+    for section in re.sub(SAVED_MARK, "", done.stdout).split("\n\n"):
         if section.startswith("Crop"):
             cropped += check_crop(photo, background, section, orders)
         elif section.startswith("Retake"):
@@ -191,22 +194,47 @@ def check(photo, background, day, applications, done):
     seen["no answer"] += len(unanswered)
 
 
-def run(photo, applications, background="white", day=DAYS[0]):
-    """Checks the answer, and returns it."""
+def command_for(photo, applications, background, day):
     width, height, center, crown, eyes, chin = photo
     arguments = f"--size {width} {height} --eyes {center} {eyes} --crown {crown} --chin {chin}"
-    command = [*arguments.split(), "--background", background, "--on", day, *applications]
+    return [*arguments.split(), "--background", background, "--on", day, *applications]
+
+
+def sit(command):
     done = subprocess.run(
         [os.environ["PROGRAM"], *command],
         env=os.environ | settings, capture_output=True, text=True, timeout=60,
     )
     assert done.stderr == "", done.stderr
+    return done
+
+
+def run(photo, applications, background="white", day=DAYS[0]):
+    """Checks the answer, and returns it."""
+    command = command_for(photo, applications, background, day)
+    done = sit(command)
     try:
         check(photo, background, day, applications, done)
     except Exception:
         print(*command, f"\nexited with {done.returncode}:\n{done.stdout}")
         raise
     return done.stdout
+
+
+def check_outage(command, online, source):
+    """Checks that saved rules give the same answer, with a date on every part of it."""
+    failing.add(source)
+    offline = sit(command).stdout
+    failing.clear()
+    assert re.sub(f"{SAVED_MARK}| *NOT RECHECKED: .*\n", "", offline) == online, offline
+    for section in offline.split("\n\n"):
+        if section.startswith("Crop"):
+            answers = ", ".join(re.findall("Prints of .* mm: (.*)", section)).split(", ")
+        elif section.startswith("Retake"):
+            answers = section.splitlines()[1:]
+        else:
+            answers = [] if section.startswith("Rules for") else [section]
+        assert all(re.search(SAVED_MARK, answer) for answer in answers), section
 
 
 server = Server(("127.0.0.1", int(os.environ["PORT"])), Handler)
@@ -224,8 +252,10 @@ assert crops > 30, crops
 assert seen["retake"] >= 10 and seen["crop of its own"] >= 10, seen
 
 seen.clear()
-for _ in range(200):
-    run(random_photo(), tangled_rules(), rng.choice(COLORS), rng.choice(DAYS))
+for at in range(200):
+    photo, applications = random_photo(), tangled_rules()
+    case = (photo, applications, rng.choice(COLORS), rng.choice(DAYS))
+    check_outage(command_for(*case), run(*case), list(model.TITLES)[at % 2])
 print(dict(seen))
 assert len(seen) == 14 and min(seen.values()) >= 5, seen
 
