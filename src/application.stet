@@ -123,6 +123,11 @@ pub fn Application.assess(
   Assessment { application: self, day, statements, outcome }
 }
 
+// Returns the words that mark its answer, whatever that is, if saved rules stood in for a source.
+pub fn Assessment.dated_note(self) -> Text {
+  catalog.dated_note(@statements.flat_map(statement => statement.chain.unchecked))
+}
+
 pub fn Assessment.orders(self) -> List<Order> {
   claim if @outcome is :agreed(needs) { result is [order] and order.needs == needs }
   claim if @outcome is :disputed(readings) {
@@ -131,7 +136,7 @@ pub fn Assessment.orders(self) -> List<Order> {
 
   claim if @outcome is :unanswered(_) { result.is_empty() }
 
-  note = catalog.dated_note(@statements.flat_map(statement => statement.chain.unchecked))
+  note = @dated_note()
   match @outcome {
     :agreed(needs) => [Order { label: "{@application}{note}", needs }]
     :disputed(readings) => readings.map(reading => Order {

@@ -1,7 +1,7 @@
 // Words the answer for the person at the counter.
 import printf
 import time { Date }
-import ./application { Application, Assessment, Statement }
+import ./application { Assessment, Statement }
 import ./crop { Crop, Photo }
 import ./framing { Measure, PrintSize }
 import ./plan { Plan, Refusal, Retake, SharedCrop, Sitting }
@@ -154,8 +154,8 @@ fn rules_section(assessment: Assessment) -> List<Text> {
   lines
 }
 
-fn unanswered_section(application: Application, reasons: [Text]) -> List<Text> {
-  var lines: List<Text> = ["No answer for {application}:"]
+fn unanswered_section(assessment: Assessment, reasons: [Text]) -> List<Text> {
+  var lines: List<Text> = ["No answer for {assessment.application}{assessment.dated_note()}:"]
   for reason in reasons { lines.push("  {reason}") }
   lines
 }
@@ -166,7 +166,7 @@ pub fn text(sitting: Sitting, assessments: [Assessment], plan: Plan) -> Text {
   for again in plan.retakes { sections.push(retake_section(again, sitting)) }
   for assessment in assessments {
     if assessment.outcome is :unanswered(reasons) {
-      sections.push(unanswered_section(assessment.application, reasons))
+      sections.push(unanswered_section(assessment, reasons))
     }
   }
 
