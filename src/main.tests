@@ -112,6 +112,14 @@ test "a retake is asked for, with every reason" {
   })
 }
 
+test "no retake is asked for over the spelling of a color" {
+  at_the_shop(() => {
+    typed = each("offwhite", "OffWhite", "off\u{2011}white", "off\u{a0}white")
+    run = run_command("--size 4000 6000 {face} --background {typed} us-visa")
+    expect run.exit_code == 0 and run.stdout.starts_with("Crop 1:")
+  })
+}
+
 test "a retake says when more room wouldn't help" {
   at_the_shop(() => {
     (requires, reason) = each(
