@@ -78,3 +78,47 @@ test "a color's spelling doesn't matter" {
   expect color(" Light-Gray") == color("light  grey")
   expect color("off-white") != color("white")
 }
+
+table Hue    | letters: Str {
+  white      | "white"
+  off_white  | "offwhite"
+  grey       | "grey"
+  gray       | "gray"
+  light_grey | "lightgrey"
+  light_gray | "lightgray"
+  light_blue | "lightblue"
+}
+
+table Gap         | text: Str {
+  nothing         | ""
+  space           | " "
+  tab             | "\t"
+  no_break_space  | "\u{a0}"
+  underscore      | "_"
+  hyphen          | "-"
+  true_hyphen     | "\u{2010}"
+  no_break_hyphen | "\u{2011}"
+  dash            | "\u{2013}"
+}
+
+// How one letter is written, and what comes before it.
+data Stroke { gap: Gap, is_capital: Bool }
+
+fn spelled(hue: Hue, strokes: [Stroke]) -> terms.Background {
+  var text = ""
+  for at in 0..hue.letters.size {
+    stroke = strokes.get(at) else Stroke { gap: :nothing, is_capital: false }
+    letter = hue.letters[at..at + 1]
+    text.add(stroke.gap.text)
+    text.add(if stroke.is_capital { letter.upper_ascii() } else { letter })
+  }
+
+  color(text)
+}
+
+test "only a color's letters tell it from another" (a: Hue, b: Hue, strokes: List<Stroke>) {
+  is_same = a.letters.replace("gray", "grey") == b.letters.replace("gray", "grey")
+  written = spelled(a, strokes)
+  expect (written == spelled(b, [])) == is_same
+  expect color("{written}") == written  // That's how it's saved.
+}
