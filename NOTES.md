@@ -25,6 +25,6 @@
 - A 404 or a 410 means that a source has no rules for the application, and that answer is saved like any other. Any other failure falls back on the saved rule, however old, after at most two tries of 5 s.
 - A rule with an unknown field can't be read, since the field may be a requirement. Nor can a length over a meter or that isn't a whole number of nanometers, such as 1/3 in, or a percentage with more than two decimals.
 - Saved rules belong to a server's URL. If they can't be written, the run warns and goes on.
-- Colors are compared by name, ignoring case, hyphens, underscores and the spelling of grey.
+- Colors are compared by name, ignoring case, spaces, hyphens, underscores and the spelling of grey.
 - The plan has the fewest sets of prints, then merges those into the fewest crops, and has the fewest backgrounds for retakes. With more than ten to group, the search may stop at a grouping that's valid but not the smallest.
 - A photograph may be up to 1,000,000 pixels on a side, and `min_dpi` up to 100,000.

@@ -27,7 +27,7 @@ pub data Retake { background: Background, refusals: List<Refusal> }
 pub data Plan { crops: List<SharedCrop>, retakes: List<Retake> }
 
 spec fn accepts(order: Order, background: Background) -> Bool {
-  if order.needs.backgrounds is some(allowed) { allowed.has(background) }
+  if order.needs.backgrounds is some(allowed) { background.is_among(allowed) }
 }
 
 spec fn serves(area: Crop, sitting: Sitting, order: Order) -> Bool {

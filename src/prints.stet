@@ -28,5 +28,5 @@ pub spec fn Print.obeys(self, terms: Terms) -> Bool {
     and @keeps_within(@photo.crown - @area.top, terms.top_margin)
     and @keeps_within(bottom - @photo.chin, terms.chin_margin)
     and (if terms.min_dpi is some(dpi) { @area.height * 25_400_000 >= dpi * @size.height })
-    and (if terms.backgrounds is some(allowed) { allowed.has(@background) })
+    and (if terms.backgrounds is some(allowed) { @background.is_among(allowed) })
 }

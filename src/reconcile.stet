@@ -16,7 +16,7 @@ pub table Source | title: Str {
 pub data Needs { framing: Framing, backgrounds: Backgrounds? = none }
 
 pub fn Needs.accepts(self, background: Background) -> Bool {
-  if @backgrounds is some(allowed) { allowed.has(background) } else { true }
+  if @backgrounds is some(allowed) { background.is_among(allowed) } else { true }
 }
 
 pub type Topic = size | measure(Measure) | background
@@ -50,7 +50,7 @@ spec fn follows(needs: Needs, terms: Terms) -> Bool {
     and is_within(layout.chin_margin, terms.chin_margin, print.height)
     and (if terms.min_dpi is some(dpi) { needs.framing.min_dpi >= dpi })
     and (if terms.backgrounds is some(allowed) {
-      needs.backgrounds is some(chosen) and every color in chosen { allowed.has(color) }
+      needs.backgrounds is some(chosen) and every color in chosen { color.is_among(allowed) }
     })
 }
 
@@ -58,7 +58,7 @@ pub spec fn Needs.are_met_by(self, print: Print) -> Bool {
   print.size == @framing.print
     and print.area.height > 0
     and crop.meets(print.area, print.photo, @framing)
-    and (if @backgrounds is some(allowed) { allowed.has(print.background) })
+    and (if @backgrounds is some(allowed) { print.background.is_among(allowed) })
 }
 
 // ## What it means for sources to contradict each other
@@ -89,7 +89,7 @@ spec fn allows_face(terms: Terms, print: PrintSize, face: Face) -> Bool {
 
 spec fn share_a_background(a: Terms, b: Terms) -> Bool {
   if a.backgrounds is some(ours) and b.backgrounds is some(theirs) {
-    any color in theirs { ours.has(color) }
+    any color in theirs { color.is_among(ours) }
   }
 }
 

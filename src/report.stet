@@ -70,7 +70,7 @@ fn refusal_text(refusal: Refusal, sitting: Sitting) -> Text {
 
 fn retake_section(again: Retake, sitting: Sitting) -> List<Text> {
   var lines: List<Text> = [
-    if again.background == sitting.background {
+    if again.background.is_among([sitting.background]) {
       "Retake against the same background:"
     } else {
       "Retake against a different background, {again.background}:"

@@ -119,6 +119,6 @@ fn spelled(hue: Hue, strokes: [Stroke]) -> terms.Background {
 test "only a color's letters tell it from another" (a: Hue, b: Hue, strokes: List<Stroke>) {
   is_same = a.letters.replace("gray", "grey") == b.letters.replace("gray", "grey")
   written = spelled(a, strokes)
-  expect (written == spelled(b, [])) == is_same
+  expect written.is_among([spelled(b, [])]) == is_same
   expect color("{written}") == written  // That's how it's saved.
 }

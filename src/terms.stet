@@ -4,10 +4,17 @@ import unicode
 import ./framing { Dpi, Layout, Measure, PrintSize, Range, Side }
 import ./units { Length }
 
-// A color, spelled so that "Light-Gray" and "light grey" are equal.
-pub type Background { name: Text }
+// A color has several spellings with the same letters, so compare colors by `is_among`, not `==`.
+pub type Background { name: Text, letters: Text }
 
 pub Background is Equal
+
+// "Light-Gray", "light grey" and "lightgrey" are one color.
+pub fn Background.is_among(self, colors: [Background]) -> Bool {
+  colors.any(other => other.letters == @letters)
+}
+
+fn is_gap(c: Char) -> Bool { c.is_space() or unicode.category(c) == :dash_punctuation }
 
 pub Background is Shown {
   fn text(self) -> Text { @name }
@@ -19,7 +26,8 @@ pub Background is FromText {
   fn read(text: Str) -> Background? {
     spaced = unicode.lower(text).replace("-", " ").replace("_", " ").replace("gray", "grey")
     name = spaced.words().list().join(" ")
-    if name.is_empty() { none } else { Background { name } }
+    letters = unicode.split_where(name, is_gap).join("").replace("gray", "grey")
+    if name.is_empty() { none } else { Background { name, letters } }
   }
 }
 

@@ -16,7 +16,7 @@ import model
 from model import Crop, Photo
 
 SIZES = [("35 mm", "4.5 cm"), ("2 in", "2 in"), ("5 cm", "5 cm"), ("33 mm", "48 mm")]
-COLORS = ["white", "White", "light grey", "Light-Gray", "blue"]
+COLORS = ["white", "White", "light grey", "Light-Gray", "lightgrey", "blue"]
 DAYS = ["2027-01-31", "2027-02-01", "2027-02-02", "2027-12-31"]
 SAVED_MARK = r" \(rules saved on \S+\)"
 documents = {}

@@ -21,7 +21,7 @@ TITLES = {"general": "general rules", "center": "application center"}
 
 
 def color(name):
-    return " ".join(name.lower().replace("gray", "grey").replace("-", " ").split())
+    return "".join(filter(str.isalpha, name.lower())).replace("gray", "grey")
 
 
 def terms_on(documents, source, name, day):

@@ -34,9 +34,9 @@ spec fn adds_nothing(needs: Needs, a: Terms, b: Terms) -> Bool {
     and is_as_wide(layout.chin_margin, a.chin_margin, b.chin_margin, print.height)
     and needs.framing.min_dpi <= max(a.min_dpi else 0, b.min_dpi else 0)
     and every color: Background {
-      if (if a.backgrounds is some(allowed) { allowed.has(color) })
-          and (if b.backgrounds is some(allowed) { allowed.has(color) }) {
-        if needs.backgrounds is some(chosen) { chosen.has(color) }
+      if (if a.backgrounds is some(allowed) { color.is_among(allowed) })
+          and (if b.backgrounds is some(allowed) { color.is_among(allowed) }) {
+        if needs.backgrounds is some(chosen) { color.is_among(chosen) }
       }
     }
 }
