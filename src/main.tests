@@ -133,6 +133,30 @@ test "a retake says when more room wouldn't help" {
   })
 }
 
+test "a small photograph that's also too tight is told both" {
+  at_the_shop(() => {
+    measured = "--size 400 330 --eyes 200 160 --crown 2 --chin 328"
+    expect run_command("{measured} --background white schengen-visa").stdout.lines()[1]
+      == "  schengen-visa: the face has too few pixels for 600 dpi; "
+        + "leave more room above the head and below the chin"
+  })
+}
+
+test "a level head isn't blamed when only whole pixels are in the way" {
+  at_the_shop(() => {
+    Peers.documents["general/visa.json"] = """
+      \{"requires": \{
+        "size": \{"width": "1.378 in", "height": "1.772 in"},
+        "head": \{"min": "32 mm", "max": "36 mm"}
+      }}
+      """
+    far_away = "--size 640 480 --eyes 320 220 --crown 200 --chin 244"
+    arguments = each("--size 4000 6000 {face} visa", "{far_away} schengen-visa")
+    reason = run_command("--background white {arguments}").stdout.lines()[1]
+    expect reason.contains("more pixels on the face") and not reason.contains("head level")
+  })
+}
+
 test "a contradiction shows both sources, and is cropped for both" {
   at_the_shop(() => {
     run = sit("india-passport us-visa")
