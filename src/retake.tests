@@ -1,4 +1,4 @@
-import ./samples { mm, portrait, print_of }
+import ./samples { Band, Snapshot, mm, portrait, print_of }
 
 test "a tight photograph is told where it lacks room" {
   var framing = print_of(35, 45, mm(34, 34))
@@ -26,4 +26,51 @@ test "eyes that can't be at their height are a matter of proportions" {
   framing.layout.top_margin = mm(3, 3)
   framing.layout.eye_height = mm(30, 35)
   expect flaw(portrait, framing) == :proportions
+}
+
+type LowDpi = Int where 0 <= it <= 60
+data Demand { is_tall: Bool, head: Band, eye_height: Band?, top_margin: Band?, min_dpi: LowDpi }
+
+fn Demand.framing(self) -> Framing {
+  (width, height) = if @is_tall { (33, 48) } else { (35, 45) }
+  var framing = Framing { ..print_of(width, height, @head.range(20)), min_dpi: @min_dpi }
+  if @eye_height is some(band) { framing.layout.eye_height = band.range(15) }
+  if @top_margin is some(band) { framing.layout.top_margin = band.range(0) }
+  framing
+}
+
+// The same face with `scale` times the pixels, and plenty of room at these edges.
+fn retaken(photo: Photo, scale: Int, roomy: [Edge]) -> Photo {
+  room = Map.of(Edge.all, edge => (edge, if roomy.has(edge) { 500 * scale } else { 0 }))
+  Photo {
+    width: room[:left] + photo.width * scale + room[:right],
+    height: room[:top] + photo.height * scale + room[:bottom],
+    center: room[:left] + photo.center * scale,
+    crown: room[:top] + photo.crown * scale,
+    eyes: room[:top] + photo.eyes * scale,
+    chin: room[:top] + photo.chin * scale,
+  }
+}
+
+test "one retake as advised gets a crop" (snapshot: Snapshot, demand: Demand) {
+  (photo, framing) = (snapshot.photo(), demand.framing())
+  if crop.find(photo, [framing]) is not none { return }
+
+  var scale = 1, roomy = List<Edge>()
+  for reason in [flaw(photo, framing)] {
+    match reason {
+      :too_tight(edges) => roomy = edges
+      :too_few_pixels => scale = 4
+      else => return
+    }
+  }
+
+  expect crop.find(retaken(photo, scale, roomy), [framing]) is not none
+}
+
+test "a pose that a better camera could crop isn't blamed" (snapshot: Snapshot, demand: Demand) {
+  (photo, framing) = (snapshot.photo(), demand.framing())
+  if crop.find(photo, [framing]) is none and [flaw(photo, framing)].has(:proportions) {
+    expect crop.find(retaken(photo, 16, Edge.all), [framing]) is none
+  }
 }

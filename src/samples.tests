@@ -34,3 +34,21 @@ pub fn day(text: Str) -> Date { Date.read(text) else panic("that's a date") }
 pub fn color(name: Str) -> Background { Background.read(name) else panic("that's a color") }
 
 pub fn stated(text: Str) -> Terms { json.decode_strict<Terms>(text) }
+
+type Gap = Int where 0 <= it <= 30
+type Mm = Int where 0 <= it <= 15
+
+// A photograph that's small enough to search often, and for whole pixels to matter.
+pub data Snapshot { side: Gap, above: Gap, brow: Gap, jaw: Gap, below: Gap }
+
+pub fn Snapshot.photo(self) -> Photo {
+  eyes = @above + 15 + @brow
+  chin = eyes + 15 + @jaw
+  center = 15 + @side
+  Photo { width: 2 * center, height: chin + @below, center, crown: @above, eyes, chin }
+}
+
+// Limits in millimeters, by how far they start above the lowest, and how wide they are.
+pub data Band { start: Mm, width: Mm }
+
+pub fn Band.range(self, lowest: Int) -> Range { mm(lowest + @start, lowest + @start + @width) }
