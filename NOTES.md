@@ -17,6 +17,7 @@
 - A crop is centered on the eyes to within half a pixel. The width of the head isn't measured, so there are no rules for side margins, and tilt isn't corrected.
 - Limits include their ends, and a percentage is never rounded. Of the crops that would do, the one of middle size is given, placed midway between the highest and lowest that it could be.
 - A crop's shape is exact, with no tolerance. So 2 in and 51 mm are different sizes, and an odd shape such as 35.1 x 45.2 mm has few crops to choose from.
+- A retake says whether the photograph needs more pixels, more room or both. It names each edge that the crop of middle size would cross, though fewer might just do. It blames the pose only if no room or pixels could make this face fit. Then, or if the limits fall between whole pixels, it doesn't go on to look at room and resolution.
 - A rule overrides what it inherits one value at a time, so a new `min` keeps the inherited `max`. A list of backgrounds is replaced whole.
 - An exception applies from `from` through `until`. It overrides its own rule and that rule's ancestors, but not its heirs. Where two overlap, the one that began last wins, and then the one listed last.
 - Sources contradict each other if their sizes differ, they have no background in common, or no face could meet both sets of measurements. Otherwise the stricter limit holds. For this, a face's eyes may be anywhere from its chin to its crown, so limits that only a very odd face could meet lead to a retake.

@@ -90,3 +90,47 @@ pub fn Layout.is_possible(self, print_height: Side) -> Bool {
     and highest_crown - lowest_chin >= @head.min
     and lowest_crown - highest_chin <= @head.max
 }
+
+pub type Distance = Int where 1 <= it <= 10_000_000
+
+// How far one person's chin and crown are from their eyes. No crop can change the ratio.
+pub data Proportions { jaw: Distance, brow: Distance }
+
+// A distance on a face, and the lengths in ticks that it may have on the print.
+pub data Part { distance: Int, shortest: Int, longest: Int }
+
+// Says whether one scale can make this part long enough, and not make the other too long.
+pub fn Part.leaves_room_for(self, other: Part) -> Bool {
+  other.longest > 0 and i128(@shortest) * other.distance <= i128(other.longest) * @distance
+}
+
+pub fn Layout.parts(self, face: Proportions, print_height: Side) -> [Part; 3] {
+  lowest_crown = print_height * ticks_per_nanometer - @top_margin.max
+  highest_crown = print_height * ticks_per_nanometer - @top_margin.min
+  jaw = Part {
+    distance: face.jaw,
+    shortest: @eye_height.min - @chin_margin.max,
+    longest: @eye_height.max - @chin_margin.min,
+  }
+
+  brow = Part {
+    distance: face.brow,
+    shortest: lowest_crown - @eye_height.max,
+    longest: highest_crown - @eye_height.min,
+  }
+
+  head = Part {
+    distance: face.jaw + face.brow,
+    shortest: max(@head.min, lowest_crown - @chin_margin.max),
+    longest: min(@head.max, highest_crown - @chin_margin.min),
+  }
+
+  [jaw, brow, head]
+}
+
+// Says whether this face could be laid out like this, given all the room and pixels that it needs.
+pub fn Layout.suits(self, face: Proportions, print_height: Side) -> Bool {
+  parts = @parts(face, print_height)
+  Measure.all.all(measure => @range(measure).min <= @range(measure).max)
+    and parts.all(part => parts.all(other => part.leaves_room_for(other)))
+}

@@ -18,8 +18,8 @@ pub data Order { label: Text, needs: Needs }
 // Those of the orders that have the same size of print can share prints too.
 pub data SharedCrop { crop: Crop, orders: List<Order> }
 
-// With no `flaw`, only the background is wrong.
-pub data Refusal { order: Order, flaw: Flaw? }
+// With no `flaws`, only the background is wrong.
+pub data Refusal { order: Order, flaws: List<Flaw> }
 
 // One more photograph, against a background that all of its orders accept.
 pub data Retake { background: Background, refusals: List<Refusal> }
@@ -65,10 +65,10 @@ fn refusal_of(sitting: Sitting, order: Order) -> Refusal? {
   claim if result is some(refusal) { refusal.order == order and is_hopeless(sitting, order) }
 
   if crop.find(sitting.photo, [order.needs.framing]) is none {
-    return Refusal { order, flaw: retake.flaw(sitting.photo, order.needs.framing) }
+    return Refusal { order, flaws: retake.flaws(sitting.photo, order.needs.framing) }
   }
 
-  if order.needs.accepts(sitting.background) { none } else { Refusal { order, flaw: none } }
+  if order.needs.accepts(sitting.background) { none } else { Refusal { order, flaws: [] } }
 }
 
 // Prints cost money and crops don't, so this first makes the fewest sets of prints of each size,

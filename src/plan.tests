@@ -52,7 +52,7 @@ test "other backgrounds take the fewest photographs, and keep the current one if
   ])
   expect crop_labels(plan) == ["b"]
   expect retake_labels(plan) == ["grey: a c", "white: d"]
-  expect plan.retakes.map(again => again.refusals[0].flaw) == [none, :too_few_pixels]
+  expect plan.retakes.map(again => again.refusals[0].flaws) == [[], [:too_few_pixels]]
 }
 
 test "no orders make an empty plan" {

@@ -56,10 +56,12 @@ fn refusal_text(refusal: Refusal, sitting: Sitting) -> Text {
     reasons.push("the background must be {colors_text(allowed)}")
   }
 
-  if refusal.flaw is some(flaw) {
+  for flaw in refusal.flaws {
     reasons.push(match flaw {
       :too_tight(edges) => "leave more room {edges.map(edge => edge.place).join(" and ")}"
       :too_few_pixels => "the face has too few pixels for {needs.framing.min_dpi} dpi"
+      :between_pixels => "the limits fall between whole pixels, so retake with more pixels on the "
+        + "face, or from a slightly different distance"
       :proportions => "no whole-pixel crop fits the head, eyes and margins at once, so check the "
         + "measurements, and retake with the head level"
     })

@@ -148,7 +148,11 @@ def check_retake(photo, background, section, orders):
         is_wrong_color = not model.accepts(order.sources, background)
         has_no_crop = not any(model.heights_with_a_crop(photo, *order))
         assert reasons.startswith("the background must be") == is_wrong_color, label
-        assert len(reasons.split("; ")) == is_wrong_color + has_no_crop, label
+        at_any_dpi = [terms | {"min_dpi": 0} for terms in order.sources]
+        is_also_tight = "too few pixels" in reasons and not any(
+            model.heights_with_a_crop(photo, order.paper, at_any_dpi)
+        )
+        assert len(reasons.split("; ")) == is_wrong_color + has_no_crop + is_also_tight, label
         assert model.accepts(order.sources, different[1] if different else background), label
         seen.update(["retake for the background"] * is_wrong_color + ["retake"] * has_no_crop)
         seen["retake for the resolution"] += "too few pixels" in reasons
