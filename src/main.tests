@@ -219,6 +219,29 @@ test "a contradiction is shown even if one side can't be cropped for" {
   })
 }
 
+test "a side isn't sent for a retake by a mix of limits that neither source states" {
+  at_the_shop(() => {
+    Peers.documents["general/visa.json"] = """
+      \{"requires": \{
+        "size": \{"width": "35 mm", "height": "45 mm"},
+        "head": \{"min": "32 mm", "max": "36 mm"},
+        "eye_height": \{"min": "23 mm", "max": "27 mm"},
+        "top_margin": \{"min": "3 mm", "max": "5 mm"}
+      }}
+      """
+    (requires, topics) = each(
+      (`{"size": {"width": "2 in", "height": "2 in"}}`, "size, top margin"),
+      (`{"head": {"min": "20 mm", "max": "25 mm"}}`, "head, top margin"),
+    )
+    Peers.documents["center/visa.json"] = "\{\"requires\": {requires}}"
+    run = sit("visa")
+    expect run.exit_code == 1 and not run.stdout.contains("Retake")
+    expect run.stdout.contains(" mm: visa (by the general rules)\n")
+    expect run.stdout.contains(" mm: visa (by the application center)\n")
+    expect run.stdout.contains("CONTRADICTION on {topics}.")
+  })
+}
+
 // 70.25% of 1 3/8 in falls between two nanometers.
 test "sources that meet at one percentage agree, and a face that's exactly there is cropped" {
   at_the_shop(() => {
