@@ -1,5 +1,8 @@
 import ./catalog { Lookup }
-import ./samples { day }
+import ./crop
+import ./retake
+import ./samples { Band, Snapshot, day }
+import ./terms { Limits, StatedSize }
 
 fn listing(body: Str) -> Lookup { :current(:listed(rules.parse(body))) }
 
@@ -43,4 +46,46 @@ test "a contradiction on the application's own day makes an order for each side"
   expect labels(assessed("visa", white_passport(), center)) == ["visa"]
   expect labels(assessed("visa@2027-02-01", white_passport(), center))
     == ["visa@2027-02-01 (by the general rules)", "visa@2027-02-01 (by the application center)"]
+}
+
+// One source's measurements, in millimeters.
+data Measurements { is_square: Bool?, head: Band?, eye_height: Band?, top_margin: Band? }
+
+fn limits(band: Band?, lowest: Int) -> Limits {
+  drawn = band else return Limits {}
+  least = lowest + drawn.start
+  Limits { min: :fixed(least * 1_000_000), max: :fixed((least + drawn.width) * 1_000_000) }
+}
+
+fn Measurements.lookup(self) -> Lookup {
+  size = @is_square.map(is_square => StatedSize {
+    width: :fixed(if is_square { 50_000_000 } else { 35_000_000 }),
+    height: :fixed(if is_square { 50_000_000 } else { 45_000_000 }),
+  })
+
+  requires = Terms {
+    size,
+    head: limits(@head, 20),
+    eye_height: limits(@eye_height, 15),
+    top_margin: limits(@top_margin, 0),
+  }
+
+  :current(:listed(rules.Rule { requires }))
+}
+
+test "a side blames no pose that its own source accepts" (
+  snapshot: Snapshot,
+  general: Measurements,
+  center: Measurements,
+) {
+  photo = snapshot.photo()
+  assessment = assessed("visa", general.lookup(), center.lookup())
+  :disputed(readings) = assessment.outcome else return
+  for reading in readings {
+    side = reading.needs.framing
+    own = assessment.statements[Int(reading.source)].terms.layout(side.print.height)
+    if own.suits(photo.proportions(), side.print.height) and crop.find(photo, [side]) is none {
+      expect not retake.flaws(photo, side).has(:proportions)
+    }
+  }
 }
