@@ -21,7 +21,7 @@
 - A rule overrides what it inherits one value at a time, so a new `min` keeps the inherited `max`. A list of backgrounds is replaced whole.
 - An exception applies from `from` through `until`. It overrides its own rule and that rule's ancestors, but not its heirs. Where two overlap, the one that began last wins, and then the one listed last.
 - Sources contradict each other if their sizes differ, they have no background in common, or no face could meet both sets of measurements. Otherwise the stricter limit holds. For this, a face's eyes may be anywhere from its chin to its crown, so limits that only a very odd face could meet lead to a retake.
-- Each side of a contradiction also meets as much of the other side as it can, trying the head, eye height, top margin and chin margin in that order, and always has the higher resolution. But it ignores measurements for another size of print, unless it has no head size of its own. A side that can't be met on the only print that's stated gets no crop.
+- Each side of a contradiction also meets as much of the other side as it can, trying the head, eye height, top margin and chin margin in that order, and always has the higher resolution. It sets aside a measurement that my face couldn't meet along with its own, and that's then named in the contradiction. It ignores measurements for another size of print, unless it has no head size of its own. A side that can't be met on the only print that's stated gets no crop.
 - An application gets no answer if neither source gives a size, a source can't be met on its own size of print, or its inheritance is circular, has a missing rule, or is more than 100 rules long. A source that gives no size and can't be met is shown as a contradiction, and the other's side is still planned.
 - A 404 or a 410 means that a source has no rules for the application, and that answer is saved like any other. Any other failure falls back on the saved rule, however old, after at most two tries of 5 s.
 - A rule with an unknown field can't be read, since the field may be a requirement. Nor can a length over a meter or that isn't a whole number of nanometers, such as 1/3 in, or a percentage with more than two decimals.

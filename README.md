@@ -74,7 +74,8 @@ The proofs begin at each source's requirements for the day, with its limits in t
 
 **Contradictions**
 - If a size is given, the sources are found to agree exactly when some size, background and position of a face would meet both.
-- A contradiction has a side for each source that some face could meet. A side's crop meets all that its own source requires. It gets a retake only if no crop would meet that together with what the other requires and isn't in dispute. That a side keeps as much of the other as it can is only tested, and so is which topics are named.
+- A contradiction has a side for each source that some face could meet. A side's crop meets all that its own source requires.
+- A side also keeps some of what the other source requires, so it may get a retake for more room, more pixels or another background though its own source would accept the photograph. But what it keeps never rules out a pose that its own source accepts. Which requirements it keeps, and which topics are named, is only tested.
 - An answer always rests on both sources. If both sources' rules could be had, there's no answer only if neither gives a size, or no face could meet one of them.
 
 **Saved rules**

@@ -1,6 +1,7 @@
 // One application: what each source says of it, and the prints that it calls for.
 import time { Date }
 import ./catalog { Catalog, Chain }
+import ./framing { Proportions }
 import ./plan { Order }
 import ./reconcile { Reading, Needs, Source }
 import ./rules { RuleName }
@@ -61,12 +62,12 @@ spec fn is_verdict(outcome: Outcome, verdict: reconcile.Verdict) -> Bool {
   }
 }
 
-fn outcome_of(general: Statement, center: Statement) -> Outcome {
+fn outcome_of(general: Statement, center: Statement, sitter: Proportions) -> Outcome {
   if general.chain.rules.is_empty() and center.chain.rules.is_empty() {
     return :unanswered(["neither source lists it"])
   }
 
-  match reconcile.reconcile(general.terms, center.terms) {
+  match reconcile.reconcile(general.terms, center.terms, sitter) {
     :agreed(needs) => :agreed(needs)
     :disputed(readings) => :disputed(readings)
     :no_size => :unanswered(["neither source gives the size of the print"])
@@ -79,6 +80,7 @@ pub fn Application.assess(
   default_day: Date,
   general: Catalog,
   center: Catalog,
+  sitter: Proportions,
 ) -> Assessment {
   claim result.application == self and result.day == (@day else default_day)
 
@@ -87,7 +89,7 @@ pub fn Application.assess(
     result.statements is [first, second]
       and is_from(first, :general, general, @name, result.day)
       and is_from(second, :center, center, @name, result.day)
-      and is_verdict(result.outcome, reconcile.reconcile(first.terms, second.terms))
+      and is_verdict(result.outcome, reconcile.reconcile(first.terms, second.terms, sitter))
   }
 
   // If both sources' rules could be had, only their verdict can leave it without an answer.
@@ -97,6 +99,7 @@ pub fn Application.assess(
       reconcile.reconcile(
         rules.terms_on(ours.rules, result.day),
         rules.terms_on(theirs.rules, result.day),
+        sitter,
       ),
     )
   }
@@ -115,7 +118,7 @@ pub fn Application.assess(
 
   // One source isn't enough, since the other may be stricter.
   outcome: Outcome = if statements is [first, second] {
-    outcome_of(first, second)
+    outcome_of(first, second, sitter)
   } else {
     :unanswered(failures)
   }

@@ -1,7 +1,7 @@
 import ./catalog { Lookup }
 import ./crop
 import ./retake
-import ./samples { Band, Snapshot, day }
+import ./samples { Band, Snapshot, day, portrait }
 import ./terms { Limits, StatedSize }
 
 fn listing(body: Str) -> Lookup { :current(:listed(rules.parse(body))) }
@@ -10,12 +10,18 @@ fn white_passport() -> Lookup {
   listing(`{"requires": {"size": {"width": "35 mm", "height": "45 mm"}, "backgrounds": ["white"]}}`)
 }
 
-fn assessed(text: Str, general: Lookup, center: Lookup) -> Assessment {
+fn assessed(
+  text: Str,
+  general: Lookup,
+  center: Lookup,
+  photo: crop.Photo = portrait,
+) -> Assessment {
   application = Application.read(text) else panic("that's an application")
   application.assess(
     day("2027-01-01"),
     Catalog { lookups: Map.of_pairs([("visa", general)]) },
     Catalog { lookups: Map.of_pairs([("visa", center)]) },
+    photo.proportions(),
   )
 }
 
@@ -79,7 +85,7 @@ test "a side blames no pose that its own source accepts" (
   center: Measurements,
 ) {
   photo = snapshot.photo()
-  assessment = assessed("visa", general.lookup(), center.lookup())
+  assessment = assessed("visa", general.lookup(), center.lookup(), photo)
   :disputed(readings) = assessment.outcome else return
   for reading in readings {
     side = reading.needs.framing

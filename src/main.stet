@@ -96,13 +96,14 @@ fn assess(options: Options, today: Date, general: Server, center: Server) -> Lis
 
   applications = Set.of(options.applications).keys()
   names = applications.map(application => application.name)
+  sitter = options.sitting().photo.proportions()
 
   // The report says what went wrong with a call, so the client needn't log it.
   with Http = client.new_pool(quiet: true) {
     (from_general, from_center) =
       tasks.all(() => general.catalog(names, today), () => center.catalog(names, today))
     applications.map(
-      application => application.assess(options.on else today, from_general, from_center)
+      application => application.assess(options.on else today, from_general, from_center, sitter)
     )
   }
 }

@@ -200,7 +200,7 @@ pub proof fn planned_crop_passes(
   center: Terms,
   shared: SharedCrop,
 ) {
-  require reconcile.reconcile(general, center) == :agreed(order.needs)
+  require reconcile.reconcile(general, center, sitting.photo.proportions()) == :agreed(order.needs)
   require make(sitting, orders).crops.has(shared), shared.orders.has(order)
 
   spec print = Print {
@@ -224,7 +224,7 @@ pub proof fn usable_photograph_is_cropped(
   center: Terms,
   print: Print,
 ) {
-  require reconcile.reconcile(general, center) == :agreed(order.needs)
+  require reconcile.reconcile(general, center, sitting.photo.proportions()) == :agreed(order.needs)
   require orders.has(order), passes(print, sitting, general, center)
   claim if make(sitting, orders) returns answer {
     times_cropped(answer.crops, order) > 0 and times_refused(answer.retakes, order) == 0

@@ -2,7 +2,7 @@
 part proofs/reconcile
 
 import ./crop
-import ./framing { Face, Framing, Measure, PrintSize, Range }
+import ./framing { Face, Framing, Measure, PrintSize, Proportions, Range }
 import ./prints { Print }
 import ./terms { Background, Backgrounds, Limits, Terms }
 import ./units { ticks_per_nanometer }
@@ -115,13 +115,29 @@ pub spec fn without(terms: Terms, overruled: [Topic]) -> Terms {
   }
 }
 
+spec fn keeps_suiting(needs: Needs, own: Terms, sitter: Proportions) -> Bool {
+  paper = needs.framing.print.height
+  if own.layout(paper).suits(sitter, paper) { needs.framing.layout.suits(sitter, paper) }
+}
+
 // ## Combining them
 
-// Adds the other source's limits on one measure, unless no face could then meet the framing.
-fn add_measure(edit framing: Framing, measure: Measure, other: Terms) -> Bool {
+// Adds the other source's limits on one measure, unless no face could then meet the framing, or the
+// sitter's could until now and then couldn't.
+fn add_measure(
+  edit framing: Framing,
+  measure: Measure,
+  other: Terms,
+  sitter: Proportions?,
+) -> Bool {
+  paper = framing.print.height
   var layout = framing.layout
-  layout.narrow(measure, other.layout(framing.print.height))
-  if not layout.is_possible(framing.print.height) { return false }
+  layout.narrow(measure, other.layout(paper))
+  if not layout.is_possible(paper) { return false }
+  if sitter is some(face) and framing.layout.suits(face, paper) and not layout.suits(face, paper) {
+    return false
+  }
+
   framing.layout = layout
   true
 }
@@ -135,7 +151,13 @@ fn add_backgrounds(edit needs: Needs, other: Terms) -> Bool {
 }
 
 // Returns none if `own` can't be met on a print of this size.
-fn reading_of(source: Source, own: Terms, other: Terms, print: PrintSize) -> Reading? {
+fn reading_of(
+  source: Source,
+  own: Terms,
+  other: Terms,
+  print: PrintSize,
+  sitter: Proportions?,
+) -> Reading? {
   require (own.size else other.size)?.print_size() == print
   claim if result is some(reading) {
     adds_nothing(reading.needs, own, without(other, reading.overruled))
@@ -151,7 +173,7 @@ fn reading_of(source: Source, own: Terms, other: Terms, print: PrintSize) -> Rea
   }
 
   claim every face: Face {
-    if both_allow(own, other, print, face) {
+    if sitter is none and both_allow(own, other, print, face) {
       result is some(reading) and reading.overruled.is_empty()
     }
   }
@@ -159,6 +181,14 @@ fn reading_of(source: Source, own: Terms, other: Terms, print: PrintSize) -> Rea
   claim if result is some(reading) and reading.overruled.is_empty() {
     reading.needs.framing.print == print
       and both_allow(own, other, print, reading.needs.framing.layout.lowest_face(print.height))
+  }
+
+  claim if result is some(reading) {
+    reading.needs.framing.print == print and reading.needs.framing.layout.is_possible(print.height)
+  }
+
+  claim if result is some(reading) and sitter is some(face) {
+    keeps_suiting(reading.needs, own, face)
   }
 
   layout = own.layout(print.height)
@@ -174,7 +204,9 @@ fn reading_of(source: Source, own: Terms, other: Terms, print: PrintSize) -> Rea
   // Measurements that were written for another print are only better than having no head size.
   if not is_other_print or own.head == Limits {} {
     for measure in Measure.all {
-      if not add_measure(edit needs.framing, measure, other) { overruled.push(:measure(measure)) }
+      if not add_measure(edit needs.framing, measure, other, sitter) {
+        overruled.push(:measure(measure))
+      }
     }
   }
 
@@ -183,7 +215,8 @@ fn reading_of(source: Source, own: Terms, other: Terms, print: PrintSize) -> Rea
   Reading { source, needs, overruled }
 }
 
-pub fn reconcile(general: Terms, center: Terms) -> Verdict {
+// Whether the sources agree doesn't depend on the sitter, but what each side can keep does.
+pub fn reconcile(general: Terms, center: Terms, sitter: Proportions) -> Verdict {
   claim if result is :agreed(needs) { follows(needs, general) and follows(needs, center) }
   claim if result is :disputed(readings) {
     readings.size > 0 and every reading in readings {
@@ -224,6 +257,18 @@ pub fn reconcile(general: Terms, center: Terms) -> Verdict {
     }
   }
 
+  // What a side takes from the other never rules out every face, nor the sitter's.
+  claim if result is :disputed(readings) {
+    every reading in readings {
+      reading.needs.framing.layout.is_possible(reading.needs.framing.print.height)
+        and keeps_suiting(
+          reading.needs,
+          if reading.source == :general { general } else { center },
+          sitter,
+        )
+    }
+  }
+
   // No application is turned away without cause.
   claim (result is :no_size) == (general.size is none and center.size is none)
   claim if result is :impossible(source) {
@@ -234,11 +279,13 @@ pub fn reconcile(general: Terms, center: Terms) -> Verdict {
 
   general_size = (general.size else center.size) else return :no_size
   center_size = center.size else general_size
-  by_general = reading_of(:general, general, center, general_size.print_size())
-  by_center = reading_of(:center, center, general, center_size.print_size())
+  for_anyone = reading_of(:general, general, center, general_size.print_size(), none)
+  if for_anyone is some(reading) and reading.overruled.is_empty() { return :agreed(reading.needs) }
+
+  by_general = reading_of(:general, general, center, general_size.print_size(), sitter)
+  by_center = reading_of(:center, center, general, center_size.print_size(), sitter)
   if by_general is none and general.size is not none { return :impossible(:general) }
   if by_center is none and center.size is not none { return :impossible(:center) }
-  if by_general is some(reading) and reading.overruled.is_empty() { return :agreed(reading.needs) }
 
   var readings = List<Reading>()
   if by_general is some(reading) { readings.push(reading) }
@@ -249,7 +296,7 @@ pub fn reconcile(general: Terms, center: Terms) -> Verdict {
 // Where the sources agree, their combined needs pass just the prints that obey them both. So a crop
 // is never accepted wrongly, and a photograph is never refused for a limit that neither has set.
 pub proof fn agreed_needs_are_exact(general: Terms, center: Terms, needs: Needs, print: Print) {
-  require reconcile(general, center) == :agreed(needs)
+  require reconcile(general, center, print.photo.proportions()) == :agreed(needs)
   claim needs.are_met_by(print) == (print.obeys(general) and print.obeys(center))
 
   // The same lemma serves for each source.
@@ -266,7 +313,8 @@ pub proof fn agreed_needs_are_exact(general: Terms, center: Terms, needs: Needs,
 // A side of a contradiction asks all that its own source does, and nothing more but what the other
 // asks and isn't in dispute.
 pub proof fn each_side_is_fair(general: Terms, center: Terms, reading: Reading, print: Print) {
-  require reconcile(general, center) is :disputed(readings) and readings.has(reading)
+  require reconcile(general, center, print.photo.proportions()) is :disputed(readings)
+    and readings.has(reading)
 
   spec own = if reading.source == :general { general } else { center }
   spec undisputed =
@@ -274,7 +322,13 @@ pub proof fn each_side_is_fair(general: Terms, center: Terms, reading: Reading, 
   claim if reading.needs.are_met_by(print) { print.obeys(own) }
   claim if print.obeys(own) and print.obeys(undisputed) { reading.needs.are_met_by(print) }
 
+  // If its own source accepts a print of this face, the side doesn't rule out the pose.
+  claim if print.obeys(own) and print.size == reading.needs.framing.print {
+    reading.needs.framing.layout.suits(print.photo.proportions(), print.size.height)
+  }
+
   if reading.needs.are_met_by(print) { met_needs_obey(print, reading.needs, own) }
+  if print.obeys(own) { obeying_face_suits(print, own) }
   if print.obeys(own) and print.obeys(undisputed) {
     obeying_meets_needs(print, reading.needs, own, undisputed)
   }

@@ -1,25 +1,29 @@
-import ./samples { color, mm, print_of, stated }
+import ./samples { color, mm, portrait, print_of, stated }
 
 fn passport(rest: Str) -> Terms {
   stated(`{"size": {"width": "35 mm", "height": "45 mm"}}`).over(stated(rest))
 }
 
+fn verdict(general: Terms, center: Terms) -> Verdict {
+  reconcile(general, center, portrait.proportions())
+}
+
 fn disputed(general: Terms, center: Terms) -> List<Reading> {
-  :disputed(readings) = reconcile(general, center) else panic("expected a contradiction")
+  :disputed(readings) = verdict(general, center) else panic("expected a contradiction")
   readings
 }
 
 test "sources that overlap are intersected, whatever their units" {
   general = passport(`{"head": {"min": "60%", "max": "80%"}, "backgrounds": ["white", "grey"]}`)
   center = stated(`{"head": {"min": "3.2 cm", "max": "1.5 in"}, "backgrounds": ["Gray", "blue"]}`)
-  expect reconcile(general, center)
+  expect verdict(general, center)
     == :agreed(Needs { framing: print_of(35, 45, mm(32, 36)), backgrounds: [color("grey")] })
 }
 
 test "the higher resolution is kept, and a size in other units is the same size" {
   general = stated(`{"size": {"width": "2 in", "height": "2 in"}, "min_dpi": 300}`)
   center = stated(`{"size": {"width": "50.8 mm", "height": "5.08 cm"}, "min_dpi": 600}`)
-  expect reconcile(general, center) is :agreed(needs) and needs.framing.min_dpi == 600
+  expect verdict(general, center) is :agreed(needs) and needs.framing.min_dpi == 600
 }
 
 test "each side of a contradiction keeps its own limit, and what isn't in dispute" {
@@ -36,7 +40,7 @@ test "each side of a contradiction keeps its own limit, and what isn't in disput
 
 test "different measures contradict each other if they can't both fit on the print" {
   general = passport(`{"head": {"min": "36 mm"}}`)
-  expect reconcile(general, stated(`{"top_margin": {"min": "9 mm"}}`)) is :agreed(_)
+  expect verdict(general, stated(`{"top_margin": {"min": "9 mm"}}`)) is :agreed(_)
 
   readings = disputed(general, stated(`{"top_margin": {"min": "10 mm"}}`))
   expect readings.map(reading => reading.overruled) == [[:measure(:top_margin)], [:measure(:head)]]
@@ -64,14 +68,14 @@ test "a head that's too big for the other source's print leaves one reading" {
 }
 
 test "rules with no size, or that contradict themselves, give nothing to crop by" {
-  expect reconcile(Terms {}, stated(`{"head": {"min": "30 mm"}}`)) == :no_size
+  expect verdict(Terms {}, stated(`{"head": {"min": "30 mm"}}`)) == :no_size
 
   backward = passport(`{"head": {"min": "36 mm", "max": "70%"}}`)
-  expect reconcile(backward, Terms {}) == :impossible(:general)
-  expect reconcile(passport("\{}"), backward) == :impossible(:center)
+  expect verdict(backward, Terms {}) == :impossible(:general)
+  expect verdict(passport("\{}"), backward) == :impossible(:center)
 }
 
 test "a source never contradicts itself or one that says nothing" (terms: Terms) {
-  expect reconcile(terms, each(terms, Terms {})) is not :disputed(_)
-  expect reconcile(Terms {}, terms) is not :disputed(_)
+  expect verdict(terms, each(terms, Terms {})) is not :disputed(_)
+  expect verdict(Terms {}, terms) is not :disputed(_)
 }

@@ -153,6 +153,7 @@ def check_retake(photo, background, section, orders):
             model.heights_with_a_crop(photo, order.paper, at_any_dpi)
         )
         assert len(reasons.split("; ")) == is_wrong_color + has_no_crop + is_also_tight, label
+        assert ("head level" in reasons) == (not model.suits(photo, *order)), label
         assert model.accepts(order.sources, different[1] if different else background), label
         seen.update(["retake for the background"] * is_wrong_color + ["retake"] * has_no_crop)
         seen["retake for the resolution"] += "too few pixels" in reasons
@@ -176,7 +177,7 @@ def check(photo, background, day, applications, done):
     for application in applications:
         name, _, own_day = application.partition("@")
         terms = [model.terms_on(documents, source, name, own_day or day) for source in model.TITLES]
-        found, disputes[name] = model.orders_for(application, *terms)
+        found, disputes[name] = model.orders_for(photo, application, *terms)
         orders |= found
         unanswered += [application] * (not found)
 

@@ -3,7 +3,7 @@
 A source's terms are a dict, as in a rule's "requires". Lengths are in millimeters."""
 from collections import namedtuple
 from fractions import Fraction
-from itertools import product
+from itertools import combinations, product
 from math import ceil
 
 Photo = namedtuple("Photo", "width height center crown eyes chin")
@@ -109,23 +109,48 @@ def is_possible(paper, sources):
     return all(most[point, point] >= 0 for point in points)
 
 
-def side_of(own, other):
+def suits(photo, paper, sources):
+    """Says whether this face could meet all of the sources, at any scale and with any room."""
+    head, eye, top, chin = (limits(sources, measure, paper) for measure in MEASURES)
+
+    # The chin, eyes and crown, by their pixels above the chin, and where each may be on the paper.
+    crown = (photo.chin - photo.crown, paper[1] - top[1], paper[1] - top[0])
+    points = [(0, *chin), (photo.chin - photo.eyes, *eye), crown]
+
+    def fits(scale):
+        chins = [(low - scale * pixels, high - scale * pixels) for pixels, low, high in points]
+        return (
+            scale > 0
+            and head[0] <= scale * crown[0] <= head[1]
+            and max(low for low, _ in chins) <= min(high for _, high in chins)
+        )
+
+    # At the largest scale that fits, the head or the gap between two points is at its limit.
+    scales = [Fraction(b[2] - a[1], b[0] - a[0]) for a, b in combinations(points, 2)]
+    return any(map(fits, [Fraction(head[1], crown[0]), *scales]))
+
+
+def side_of(photo, own, other):
     """Returns one source's order, with all that it can keep of the other, and what it can't."""
     paper = paper_of(own) or paper_of(other)
     if not is_possible(paper, [own]):
         return None, []
 
     is_other_paper = paper_of(other) not in (None, paper)
+    must_suit = suits(photo, paper, [own])
     sources, overruled = [own, {"min_dpi": other.get("min_dpi", 0)}], ["size"] * is_other_paper
     for field in ([] if is_other_paper and "head" in own else MEASURES) + ["backgrounds"]:
-        if field in other and is_possible(paper, [*sources, {field: other[field]}]):
-            sources.append({field: other[field]})
-        elif field in other:
+        if field not in other:
+            continue
+        more = [*sources, {field: other[field]}]
+        if is_possible(paper, more) and (not must_suit or suits(photo, paper, more)):
+            sources = more
+        else:
             overruled.append(field)
     return Order(paper, sources), overruled
 
 
-def orders_for(name, general, center):
+def orders_for(photo, name, general, center):
     """Returns an application's orders by their labels, and the fields that are in dispute."""
     if general is None or center is None:
         return {}, set()
@@ -141,7 +166,7 @@ def orders_for(name, general, center):
 
     orders, disputed = {}, set()
     for source, own, other in [("general", general, center), ("center", center, general)]:
-        order, overruled = side_of(own, other)
+        order, overruled = side_of(photo, own, other)
         disputed.update(overruled)
         if order:
             orders[f"{name} (by the {TITLES[source]})"] = order

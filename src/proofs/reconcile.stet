@@ -96,3 +96,16 @@ proof fn obeying_meets_needs(print: Print, needs: Needs, a: Terms, b: Terms) {
   )
   within_limits(print, bottom - print.photo.chin, layout.chin_margin, a.chin_margin, b.chin_margin)
 }
+
+proof fn obeying_face_suits(print: Print, terms: Terms) {
+  require print.obeys(terms)
+  claim terms.layout(print.size.height).suits(print.photo.proportions(), print.size.height)
+
+  layout = terms.layout(print.size.height)
+  bottom = print.area.top + print.area.height
+  within_ends(print, print.photo.chin - print.photo.crown, terms.head)
+  within_ends(print, bottom - print.photo.eyes, terms.eye_height)
+  within_ends(print, print.photo.crown - print.area.top, terms.top_margin)
+  within_ends(print, bottom - print.photo.chin, terms.chin_margin)
+  crop.cropped_face_suits(print.area, print.photo, Framing { print: print.size, layout })
+}
