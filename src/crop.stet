@@ -1,6 +1,6 @@
 // Finds a crop that suits several framings at once. The search is over whole pixels from the
 // start, so there's no rounding afterward that could push a measurement over its limit.
-import ./framing { Framing, Part, PrintSize, Proportions, Range, Side }
+import ./framing { Framing, PrintSize, Proportions, Range, Side }
 import ./units { nanometers_per_inch, ticks_per_nanometer }
 
 // A distance from a photograph's left or top edge.
@@ -60,18 +60,12 @@ pub spec fn suits(crop: Crop, photo: Photo, framings: [Framing]) -> Bool {
   is_inside(crop, photo) and is_centered(crop, photo) and meets_all(crop, photo, framings)
 }
 
-proof fn one_scale_serves(part: Part, other: Part, crop_height: Int, paper: Int) {
-  require crop_height > 0, paper > 0, part.distance > 0, other.distance > 0
-  require part.shortest * crop_height <= part.distance * paper
-  require other.distance * paper <= other.longest * crop_height
-  claim other.longest > 0 and part.shortest * other.distance <= other.longest * part.distance
-}
-
 // A face that can be cropped is never said not to suit the layout.
 pub proof fn cropped_face_suits(area: Crop, photo: Photo, framing: Framing) {
   require area.height > 0, meets(area, photo, framing)
   claim framing.layout.suits(photo.proportions(), framing.print.height)
 
+  // The crop's own scale serves for every part of the face.
   spec paper = framing.print.height * ticks_per_nanometer
   spec parts = framing.layout.parts(photo.proportions(), framing.print.height)
   prove every part in parts {
@@ -80,8 +74,6 @@ pub proof fn cropped_face_suits(area: Crop, photo: Photo, framing: Framing) {
 
   prove every part in parts {
     every other in parts { part.leaves_room_for(other) }
-  } by {
-    one_scale_serves(part, other, area.height, paper)
   }
 }
 

@@ -64,7 +64,7 @@ proof fn within_limits(print: Print, pixels: Int, range: Range, a: Limits, b: Li
 
   // Each end of the range comes from one source or the other.
   within_ends(print, pixels, a)
-  within_ends(print, pixels, b)
+  within_ends(print, pixels, b)  // The same holds for the second.
 }
 
 proof fn met_needs_obey(print: Print, needs: Needs, terms: Terms) {
