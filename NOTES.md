@@ -4,6 +4,12 @@
 - **What do the two servers send?** The spec names no format, so this program defines one, which README.md gives. A real server will need to serve it, or have an adapter in front.
 - **Which source wins a contradiction?** The spec only says to show both. Neither wins: the application is planned once for each source, so the customer can take both sets of prints.
 - **May a crop be given when one server is down and nothing of it is saved?** No. Half of the rules can't show that a print will be accepted.
+- **Can a 404 be trusted?** It is today. But a mistyped `CENTER_URL`, or a server that has lost its files, answers 404 for everything. The crop then goes by the other source alone, with exit code 0 and only "not listed" to show for it, and the lost files' saved rules are replaced. Each server could be required to publish one fixed file, without which a 404 would count as an outage.
+- **Must a crop's shape be exact?** It is today, so that no face is stretched. But 35 x 45 mm written as 1.378 x 1.772 in has only five sizes of crop in a 4000 x 6000 photograph, and a good photograph may get a retake. So may one for a head of exactly 34 mm. And 2 in against 51 mm is a contradiction. The alternative is a tolerance, such as a pixel of the crop that's trimmed from the print.
+- **Do sources contradict each other if only an unusual face could meet both?** Not today, since tilting the head can sometimes do it. On a 35 x 45 mm print, a head of 32 to 36 mm with 3 to 5 mm above it, against eyes at least 1 1/8 in high, gets "retake with the head level" however level it is, and no crop. The alternative is to judge by the customer's own face, and plan a side for each source.
+- **Should a side of a contradiction keep the other source's background, resolution and margins?** It does today, since they'd probably still apply. So a side can get a retake though its own source alone would accept the photograph.
+- **May a saved rule stand in for one that has changed but can't be read?** It does today, with its date and exit code 0. So one new field, such as `glasses`, keeps the old measurements in use for good. The alternatives are to give no answer, or to limit a saved rule's age.
+- **Is a cache's copy current?** Requests say `no-cache`, and any 200 counts as checked today, even if its `Age` is 100 days. It could be dated by its age instead.
 
 ## Rules that must always hold
 1. Every crop is in whole pixels and lies inside my photograph.

@@ -76,19 +76,19 @@ The proofs begin at each source's requirements for the day, with its limits in t
 - If a size is given, the sources are found to agree exactly when some size, background and position of a face would meet both.
 - A contradiction has a side for each source that some face could meet. A side's crop meets all that its own source requires.
 - A side also keeps some of what the other source requires, so it may get a retake for more room, more pixels or another background though its own source would accept the photograph. But what it keeps never rules out a pose that its own source accepts. Which requirements it keeps, and which topics are named, is only tested.
-- An answer always rests on both sources. If both sources' rules could be had, there's no answer only if neither gives a size, or no face could meet one of them.
+- An answer always rests on both sources, though one that doesn't list the application requires nothing. If both sources' rules could be had, there's no answer only if neither gives a size, or no face could meet one of them.
 
 **Saved rules**
-- Looking up a rule gives it as current only if it has just been fetched. Only what was just fetched is saved, under the day that the run takes for today and never the day of handing in.
+- Looking up a rule gives it as current only if it has just been fetched, which may be from a cache that ignores `no-cache`. Only what was just fetched is saved, under the day that the run takes for today and never the day of handing in.
 - A saved rule that's used keeps the date that it was loaded with, and an application's chain of rules has the date of each saved rule in it. Reading the clock, the saved files and printing those dates are only tested.
 
 **Checked on every run:** the search proposes groups, and each group's crop or background is then worked out afresh. If it had none, the program would crash and print no answer.
 
 **Only tested:**
-- the requests and the meaning of each status, reading rules and units, inheritance and exceptions
+- the requests and the meaning of each status, reading rules and units, which names are the same color, inheritance and exceptions
 - collecting the orders for the planner, and that the groups are the fewest
 - the reasons for a retake, and the exit code
 - all of the printed text. What a source requires has to read back from its line in the report
 - saving, against failing servers and disks, kills, and two runs at once
 
-test/built.py runs the built program on random rules with inheritance, exceptions, backgrounds, resolutions and contradictions. It checks the printed crops, that each retake was needed, the topics of each contradiction and the exit code against test/model.py, a plain version in exact fractions.
+test/built.py runs the built program on random rules with inheritance, exceptions, backgrounds, resolutions and contradictions. It checks the printed crops, that each retake was needed, the topics of each contradiction and the exit code against test/model.py, a plain version in exact fractions. It then repeats the run with one source down, and checks that the answer is the same, with a date on each part.
